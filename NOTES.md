@@ -1,0 +1,19 @@
+# Notes
+
+## Open questions
+- **Is the truck a last resort by its price, or whatever its price?** By its price, which the yard
+  file gives for each unit. If that's at least the longest push, snow is hauled only when every pile
+  that it can reach is full. If it's lower, snow is also hauled where that makes the plan cheaper.
+- **Can snow be pushed past a pile?** Yes. Only obstacles block the way, so a push may cross a
+  pile's square, an exit or a drain. A pile may stand next to an exit or a drain.
+- **What does the old module do exactly?** None was supplied, so old/ was written from the spec. It
+  pushes in four directions, takes the patches in reading order, gives a tie to the earlier letter,
+  and sends what doesn't fit on to the next nearest pile. It never looks at the truck's price.
+
+## Rules that must always hold
+1. Every unit of snow is either piled or hauled. None is lost, invented or cut into fractions.
+2. No pile gets more snow than it has room for.
+3. No pile sits on an exit or a drain.
+4. Snow is never pushed through an obstacle.
+5. The new plan never costs more than the old one, or than any other plan that keeps these rules.
+6. We never pay for a truck when a pile with room would take the snow for the same cost or less.
