@@ -53,3 +53,33 @@ bool snow_measure(const uint8_t *blocked, size_t width, size_t height,
   free(search.queue);
   return has_memory;
 }
+
+/* Returns pile_count if every pile is full or out of reach. */
+static size_t nearest_with_room(const int64_t *distances, const int64_t *room, size_t pile_count) {
+  size_t nearest = pile_count;
+  for (size_t pile = 0; pile < pile_count; pile++) {
+    if (room[pile] <= 0 || distances[pile] == SNOW_NO_WAY) continue;
+    if (nearest == pile_count || distances[pile] < distances[nearest]) nearest = pile;
+  }
+  return nearest;
+}
+
+void snow_send_nearest(const int64_t *distances, int64_t *snow, size_t patch_count,
+                       int64_t *room, size_t pile_count, int64_t *sent) {
+  if (pile_count == 0) return;
+
+  for (size_t patch = 0; patch < patch_count; patch++) {
+    size_t row = patch * pile_count;
+    for (size_t pile = 0; pile < pile_count; pile++) sent[row + pile] = 0;
+
+    while (snow[patch] > 0) {
+      size_t pile = nearest_with_room(distances + row, room, pile_count);
+      if (pile == pile_count) break;
+
+      int64_t units = snow[patch] < room[pile] ? snow[patch] : room[pile];
+      sent[row + pile] = units;
+      snow[patch] -= units;
+      room[pile] -= units;
+    }
+  }
+}

@@ -21,4 +21,13 @@ bool snow_measure(const uint8_t *blocked, size_t width, size_t height,
                   const int64_t *patches, size_t patch_count,
                   const int64_t *piles, size_t pile_count, int64_t *distances);
 
+/* Sends each patch in turn to the nearest pile with room, and what doesn't fit to the next nearest.
+ * A tie goes to the earlier pile.
+ *
+ * Fills the table `sent`, and takes those units off `snow` and `room`. What's left in `snow` has to
+ * be hauled away.
+ */
+void snow_send_nearest(const int64_t *distances, int64_t *snow, size_t patch_count,
+                       int64_t *room, size_t pile_count, int64_t *sent);
+
 #endif

@@ -17,3 +17,17 @@ static IntList old_module_measure(Bytes blocked, int64_t width, IntSlice patches
   if (!has_memory) abort();
   return distances;
 }
+
+// The module counts down its inputs, and the arguments aren't ours to change.
+static int64_t *scratch_copy(IntSlice numbers) {
+  IntList copy = {0};
+  stet_append(&copy, numbers.data, numbers.size);
+  return copy.data;
+}
+
+static IntList old_module_send_nearest(IntSlice distances, IntSlice snow, IntSlice room) {
+  IntList sent = new_table(snow.size, room.size);
+  snow_send_nearest(distances.data, scratch_copy(snow), snow.size, scratch_copy(room), room.size,
+                    sent.data);
+  return sent;
+}

@@ -14,4 +14,9 @@ pub port OldModule {
     require patches.all(square => 0 <= square < blocked.size)
     require piles.all(square => 0 <= square < blocked.size)
     guarded claim result.size == patches.size * piles.size
+
+  // Returns the table of the units that the nearest-pile rule sends to each pile.
+  send_nearest(distances: [Int], snow: [Int], room: [Int]) readonly -> List<Int>
+    require distances.size == snow.size * room.size
+    guarded claim result.size == distances.size
 }

@@ -39,3 +39,21 @@ test "distances match a plain search" (width: Side, height: Side, obstacles: Lis
   expect OldModule.measure(blocked, width, open, open)
     == open.flat_map(patch => open.map(pile => plain_distance(open, width, patch, pile)))
 }
+
+test "a patch goes to the nearest pile, and what doesn't fit goes to the next" {
+  expect OldModule.send_nearest([3, 1, 2], [5], [9, 2, 9]) == [0, 2, 3]
+}
+
+test "a tie goes to the earlier pile" {
+  expect OldModule.send_nearest([2, 2], [5], [9, 9]) == [5, 0]
+}
+
+test "an earlier patch takes the room, even if a later one is nearer" {
+  expect OldModule.send_nearest([9, 1], [4, 4], [5]) == [4, 1]
+}
+
+test "nothing goes to a pile that's full or out of reach" {
+  expect OldModule.send_nearest([1, no_way], [5], [0, 9]) == [0, 0]
+  expect OldModule.send_nearest([], [5], []).is_empty()
+  expect OldModule.send_nearest([], [], [5]).is_empty()
+}
