@@ -1,0 +1,88 @@
+// A courtyard: its ground, the snow on it, and the piles that can take more.
+
+// The flow solver counts in 32 bits, and needs room to double a price.
+pub const max_amount = 1_000_000_000
+
+// Whole units of snow, or the cost of moving one of them.
+pub type Amount = Int where 0 <= it <= max_amount
+
+pub table Ground | symbol: Char | description: Str {
+  paving         | '.'          | "paving"
+  obstacle       | '#'          | "an obstacle"
+  exit           | '='          | "an exit"
+  drain          | '@'          | "a drain"
+}
+
+// `room` is the pile's remaining capacity.
+pub data Pile { letter: Char, square: Size, room: Amount }
+
+pub type Refusal =
+  | pile_on(Ground)
+  | square_taken(Char)
+  | letter_taken(Char)
+  | snow_on_obstacle
+  | too_deep
+
+// Squares are numbered from 0 in reading order. Piles are in the order of their letters.
+pub type Yard {
+  pub readonly width: Size,
+  pub readonly ground: List<Ground>,
+  pub readonly snow: List<Amount>,
+  pub readonly piles: List<Pile> = [],
+}
+  claim @snow.size == @ground.size
+  // No pile sits on an exit or a drain.
+  claim every pile in @piles { @ground.get(pile.square) is some(:paving) }
+
+pub fn Yard.new(width: Size, take ground: List<Ground>) -> Yard {
+  require width > 0 and ground.size % width == 0
+
+  Yard { width, snow: List.filled(ground.size, 0), ground }
+}
+
+// Rows and columns count from 1, at the top left.
+pub fn Yard.square_at(self, row: Amount, column: Amount) -> Size? {
+  if not (1 <= row <= @ground.size / @width and 1 <= column <= @width) { return none }
+  (row - 1) * @width + column - 1
+}
+
+// The squares that have snow, in reading order.
+pub fn Yard.patch_squares(self) -> List<Int> {
+  var squares = List<Int>()
+  for square, units in @snow {
+    if units > 0 { squares.push(square) }
+  }
+
+  squares
+}
+
+pub fn Yard.add_snow(edit self, square: Size, units: Amount) {
+  require square < @ground.size
+  claim if succeeds { @snow.sum() == (old @snow).sum() + units }
+
+  if @ground[square] is :obstacle { fail Refusal.snow_on_obstacle }
+  @snow[square] = Amount.of(@snow[square] + units) else fail Refusal.too_deep
+}
+
+pub fn Yard.add_pile(edit self, pile: Pile) {
+  require pile.square < @ground.size
+
+  ground = @ground[pile.square]
+  if ground is not :paving { fail Refusal.pile_on(ground) }
+  for other in @piles {
+    if other.letter == pile.letter { fail Refusal.letter_taken(other.letter) }
+    if other.square == pile.square { fail Refusal.square_taken(other.letter) }
+  }
+
+  @piles.insert(@piles.count(other => other.letter < pile.letter), pile)
+}
+
+pub fn Refusal.message(self) -> Text {
+  match self {
+    :pile_on(ground) => "a pile can't sit on {ground.description}"
+    :square_taken(letter) => "pile {letter} is already on that square"
+    :letter_taken(letter) => "there's already a pile {letter}"
+    :snow_on_obstacle => "snow can't lie on an obstacle"
+    :too_deep => "a square can't hold more than {max_amount} units"
+  }
+}

@@ -1,0 +1,41 @@
+// ..#
+// =@.
+fn small_yard() -> Yard {
+  Yard.new(3, [:paving, :paving, :obstacle, :exit, :drain, :paving])
+}
+
+fn pile(letter: Char, square: Size) -> Pile { Pile { letter, square, room: 5 } }
+
+test "a pile is refused on an exit, a drain or an obstacle" {
+  var yard = small_yard()
+  expect yard.add_pile(pile('A', 2)) fails :pile_on(:obstacle)
+  expect yard.add_pile(pile('A', 3)) fails :pile_on(:exit)
+  expect yard.add_pile(pile('A', 4)) fails :pile_on(:drain)
+  expect yard.piles.is_empty()
+}
+
+test "piles have their own letters and squares, and are kept in letter order" {
+  var yard = small_yard()
+  yard.add_pile(pile('C', 0))
+  yard.add_pile(pile('A', 1))
+  expect yard.add_pile(pile('A', 5)) fails :letter_taken('A')
+  expect yard.add_pile(pile('B', 0)) fails :square_taken('C')
+  yard.add_pile(pile('B', 5))
+  expect yard.piles == [pile('A', 1), pile('B', 5), pile('C', 0)]
+}
+
+test "snow adds up, anywhere but on an obstacle" {
+  var yard = small_yard()
+  for square in [0, 0, 3, 4] { yard.add_snow(square, 7) }
+  expect yard.add_snow(2, 1) fails :snow_on_obstacle
+  expect yard.add_snow(0, max_amount) fails :too_deep
+  expect yard.snow == [14, 0, 0, 7, 7, 0]
+  expect yard.patch_squares() == [0, 3, 4]
+}
+
+test "rows and columns count from 1, and stay on the map" {
+  yard = small_yard()
+  expect yard.square_at(1, 1) == 0 and yard.square_at(2, 3) == 5
+  expect yard.square_at(each(0, 3), 1) is none
+  expect yard.square_at(1, each(0, 4)) is none
+}
