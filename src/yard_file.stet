@@ -1,0 +1,101 @@
+// Reads a yard file, which README.md describes.
+import ./yard { Amount, Ground, Pile, Yard, max_amount }
+
+pub data YardFile { yard: Yard, truck_price: Amount }
+
+// What's wrong with a file, in words for the person who wrote it.
+pub data Mistake { message: Text }
+
+// A line without its comment or the spaces around it.
+type Line { number: Int, text: Str }
+
+fn Line.mistake(self, message: Str) -> Mistake { Mistake { message: "line {@number}: {message}" } }
+
+pub fn parse(text: Str) -> YardFile {
+  var rows = List<Line>(), statements = List<Line>()
+  for index, whole in text.trim_prefix("\u{feff}").lines() {
+    line = Line { number: index + 1, text: whole.cut_text("//").0.trim() }
+    first = line.text.get(0) else continue
+    if first.is_letter() { statements.push(line) } else { rows.push(line) }
+  }
+
+  var courtyard = parse_map(rows)
+  var price: Amount? = none
+  for line in statements {
+    match line.text.words().list() {
+      ["truck", amount] => {
+        if price is not none { fail line.mistake("the truck already has a price") }
+        price = line.amount(amount)
+      }
+      ["pile", letter, "at", row, column, "room", room] => {
+        pile = Pile {
+          letter: line.letter(letter),
+          square: line.square(courtyard, row, column),
+          room: line.amount(room),
+        }
+
+        courtyard.add_pile(pile) catch refusal { fail line.mistake(refusal.message()) }
+      }
+      ["snow", amount, "at", row, column] => {
+        units = line.amount(amount)
+        square = line.square(courtyard, row, column)
+        courtyard.add_snow(square, units) catch refusal { fail line.mistake(refusal.message()) }
+      }
+      ["truck", ..] => fail line.mistake("expected truck PRICE")
+      ["pile", ..] => fail line.mistake("expected pile LETTER at ROW COLUMN room UNITS")
+      ["snow", ..] => fail line.mistake("expected snow UNITS at ROW COLUMN")
+      else => fail line.mistake("expected truck, pile, snow or a row of the map")
+    }
+  }
+
+  truck_price = price else fail Mistake { message: "the truck needs a price, as in: truck 30" }
+  YardFile { yard: courtyard, truck_price }
+}
+
+fn parse_map(rows: [Line]) -> Yard {
+  first = rows.first() else fail Mistake { message: "there's no map" }
+  width = first.text.char_count()
+
+  var squares = List<(Ground, Amount)>()
+  for row in rows {
+    for symbol in row.text.chars {
+      square =
+        parse_square(symbol) else fail row.mistake("'{symbol}' isn't one of . # = @ or a digit")
+      squares.push(square)
+    }
+
+    if row.text.char_count() != width {
+      fail row.mistake("this row is {row.text.char_count()} wide, but the first is {width}")
+    }
+  }
+
+  var courtyard = Yard.new(width, squares.map(((ground, _)) => ground))
+  for square, (_, units) in squares {
+    if units > 0 {
+      courtyard.add_snow(square, units) catch _ { panic("bare paving takes a digit's snow") }
+    }
+  }
+
+  courtyard
+}
+
+// Returns a square's ground and the snow on it.
+fn parse_square(symbol: Char) -> (Ground, Amount)? {
+  if symbol.to_digit(10) is some(units) { return (:paving, units) }
+  (try Ground.all.first_where(ground => ground.symbol == symbol), 0)
+}
+
+fn Line.amount(self, word: Str) -> Amount {
+  if word.parse_digits(10) is some(number) and Amount.of(number) is some(amount) { return amount }
+  fail @mistake("expected a whole number from 0 to {max_amount}, not {word}")
+}
+
+fn Line.letter(self, word: Str) -> Char {
+  if word.char_list() is [letter] and letter is 'A'..='Z' { return letter }
+  fail @mistake("expected a letter from A to Z, not {word}")
+}
+
+fn Line.square(self, courtyard: Yard, row: Str, column: Str) -> Size {
+  courtyard.square_at(@amount(row), @amount(column))
+    else fail @mistake("row {row}, column {column} is off the map")
+}

@@ -1,0 +1,72 @@
+test "a file with every kind of line" {
+  file = parse("""
+    // Statements may come before the map.
+    truck 30
+
+    .3#  // the north wall
+    =@9
+    pile B at 1 1 room 40
+    pile A at 2 3 room 0
+    snow 12 at 2 1
+    snow 100 at 1 2
+    """)
+  expect file.truck_price == 30 and file.yard.width == 3
+  expect file.yard.ground == [:paving, :paving, :obstacle, :exit, :drain, :paving]
+  expect file.yard.snow == [0, 103, 0, 12, 0, 9]
+  expect file.yard.piles
+    == [Pile { letter: 'A', square: 5, room: 0 }, Pile { letter: 'B', square: 0, room: 40 }]
+}
+
+test "a file that was saved on Windows" {
+  expect parse("\u{feff}12\r\n34\r\ntruck 5\r\n").yard.snow == [1, 2, 3, 4]
+}
+
+fn mistake_in(text: Str) -> Text {
+  _ = parse(text) catch mistake { return mistake.message }
+  "no mistake"
+}
+
+test "mistakes in the map" {
+  expect mistake_in(each("", "truck 5")) == "there's no map"
+  expect mistake_in("...\n\n..") == "line 3: this row is 2 wide, but the first is 3"
+  expect mistake_in(".ä.") == "line 1: 'ä' isn't one of . # = @ or a digit"
+  expect mistake_in("...\nA..") == "line 2: expected truck, pile, snow or a row of the map"
+}
+
+test "mistakes in the truck's price" {
+  expect mistake_in("1") == "the truck needs a price, as in: truck 30"
+  expect mistake_in("1\ntruck") == "line 2: expected truck PRICE"
+  expect mistake_in("1\ntruck 1\ntruck 2") == "line 3: the truck already has a price"
+
+  price = each("-1", "2.5", "ten", "1000000001", "99999999999999999999")
+  expect mistake_in("1\ntruck {price}")
+    == "line 2: expected a whole number from 0 to 1000000000, not {price}"
+}
+
+test "mistakes in piles and snow" {
+  (line, message) = each(
+    ("pile B at 1 3 room 5", "a pile can't sit on an exit"),
+    ("pile B at 1 4 room 5", "a pile can't sit on a drain"),
+    ("pile B at 1 5 room 5", "a pile can't sit on an obstacle"),
+    ("pile B at 1 1 room 5", "pile A is already on that square"),
+    ("pile A at 1 2 room 5", "there's already a pile A"),
+    ("pile B at 2 1 room 5", "row 2, column 1 is off the map"),
+    ("pile b at 1 2 room 5", "expected a letter from A to Z, not b"),
+    ("pile BB at 1 2 room 5", "expected a letter from A to Z, not BB"),
+    ("pile B 1 2 5", "expected pile LETTER at ROW COLUMN room UNITS"),
+    ("snow 5 at 1 5", "snow can't lie on an obstacle"),
+    ("snow 1000000000 at 1 2", "a square can't hold more than 1000000000 units"),
+    ("snow 5 at 1 0", "row 1, column 0 is off the map"),
+    ("snow 5", "expected snow UNITS at ROW COLUMN"),
+  )
+  expect mistake_in(".1=@#\npile A at 1 1 room 5\n{line}") == "line 3: {message}"
+}
+
+test "a damaged file is refused, or has its piles on paving" (position: u8, symbol: Char?) {
+  var symbols = ".3#\n=@9\ntruck 30 // each\npile A at 1 1 room 4\nsnow 12 at 2 1".char_list()
+  index = Int(position) % symbols.size
+  if symbol is some(other) { symbols[index] = other } else { symbols.truncate(index) }
+
+  file = parse(symbols.map(c => "{c}").join("")) catch _ { return }
+  expect file.yard.piles.all(pile => file.yard.ground[pile.square] is :paving)
+}
