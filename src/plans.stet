@@ -1,0 +1,92 @@
+// The snow that has to be cleared, and plans for clearing it.
+import ./terms
+import ./yard { Amount }
+
+// `distances` has the steps to each pile, or none where there's no way through.
+pub data Patch { snow: Amount, distances: List<Amount?> }
+
+// `room` has each pile's remaining capacity. Pushing a unit costs 1 a step, and hauling one costs
+// `truck_price`.
+pub data Job { patches: List<Patch>, room: List<Amount>, truck_price: Amount }
+  where patches.all(patch => patch.distances.size == room.size)
+
+// Where one patch's snow goes. `piled` has the units for each pile.
+pub data Split { piled: List<Amount>, hauled: Amount }
+
+// A split for each of a job's patches.
+pub data Plan { splits: List<Split> }
+
+pub fn Plan.load(self, pile: Size) -> Int {
+  claim result == terms.load(self, pile)
+
+  var total = 0
+  for at, split in @splits {
+    invariant total == @splits[..at].sum(each => terms.sent(each, pile))
+
+    total += split.piled[pile]
+  }
+
+  total
+}
+
+pub fn Plan.hauled(self) -> Int {
+  claim result == terms.hauled(self)
+
+  @splits.sum(split => Int(split.hauled))
+}
+
+pub fn Plan.is_valid(self, job: Job) -> Bool {
+  claim result == terms.is_valid(job, self)
+
+  if @splits.size != job.patches.size { return false }
+  for at, split in @splits {
+    if not split.clears(job.patches[at]) { return false }
+  }
+
+  for pile, room in job.room {
+    if @load(pile) > room { return false }
+  }
+
+  true
+}
+
+fn Split.clears(self, patch: Patch) -> Bool {
+  claim result == terms.clears(patch, self)
+
+  if @piled.size != patch.distances.size { return false }
+  for pile, units in @piled {
+    if units > 0 and patch.distances[pile] is none { return false }
+  }
+
+  @piled.sum() + @hauled == patch.snow
+}
+
+pub fn Plan.cost(self, job: Job) -> i128 {
+  require @splits.size == job.patches.size
+  claim result == terms.cost(job, self)
+
+  var total = i128(0)
+  for at, split in @splits {
+    invariant total == range_list(0, at).sum(patch => terms.cost_at(job, self, patch))
+
+    total += split.cost(job.patches[at], job.truck_price)
+  }
+
+  total
+}
+
+fn Split.cost(self, patch: Patch, truck_price: Amount) -> i128 {
+  claim result == terms.split_cost(patch, self, truck_price)
+
+  var pushing = i128(0)
+  for pile, units in @piled {
+    invariant pushing
+      == range_list(0, pile).sum(each => terms.sent(self, each) * terms.steps(patch, each))
+
+    if units == 0 { continue }
+    steps = patch.distances[pile] else panic("a valid plan only uses piles within reach")
+    pushing += units * steps
+  }
+
+  pushing + @hauled * truck_price
+}

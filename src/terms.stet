@@ -1,0 +1,69 @@
+// What makes a plan valid, and what it costs. Claims are stated in these terms, which call none of
+// the code that they judge.
+import ./plans { Job, Patch, Plan, Split }
+
+// Every patch is cleared, and no pile gets more than it has room for.
+pub spec fn is_valid(job: Job, plan: Plan) -> Bool {
+  plan.splits.size == job.patches.size
+    and every at, split in plan.splits { clears(job.patches[at], split) }
+    and every pile, room in job.room { load(plan, pile) <= room }
+}
+
+// Every unit is piled or hauled, and none goes to a pile that's out of reach.
+pub spec fn clears(patch: Patch, split: Split) -> Bool {
+  split.piled.size == patch.distances.size
+    and split.piled.sum() + split.hauled == patch.snow
+    and every pile, units in split.piled { units == 0 or patch.distances[pile] is not none }
+}
+
+pub spec fn load(plan: Plan, pile: Int) -> Int { plan.splits.sum(split => sent(split, pile)) }
+
+pub spec fn hauled(plan: Plan) -> Int { plan.splits.sum(split => Int(split.hauled)) }
+
+pub spec fn cost(job: Job, plan: Plan) -> Int {
+  range_list(0, job.patches.size).sum(at => cost_at(job, plan, at))
+}
+
+pub spec fn cost_at(job: Job, plan: Plan, at: Int) -> Int {
+  patch = job.patches.get(at) else return 0
+  split = plan.splits.get(at) else return 0
+  split_cost(patch, split, job.truck_price)
+}
+
+pub spec fn split_cost(patch: Patch, split: Split, truck_price: Int) -> Int {
+  range_list(0, split.piled.size).sum(pile => sent(split, pile) * steps(patch, pile))
+    + split.hauled * truck_price
+}
+
+pub spec fn sent(split: Split, pile: Int) -> Int { split.piled.get(pile) else 0 }
+
+pub spec fn steps(patch: Patch, pile: Int) -> Int {
+  if 0 <= pile < patch.distances.size { patch.distances[pile] else 0 } else { 0 }
+}
+
+// The piles' totals and the truck's add up to all the snow in the job.
+pub proof fn totals_account_for_all_snow(job: Job, plan: Plan) {
+  require is_valid(job, plan)
+  claim range_list(0, job.room.size).sum(pile => load(plan, pile)) + hauled(plan)
+    == job.patches.sum(patch => Int(patch.snow))
+
+  piles = range_list(0, job.room.size)
+  prove every split in plan.splits {
+    split.piled.sum() == piles.sum(pile => sent(split, pile))
+  } by {
+    piled_by_index(split, split.piled.size)
+  }
+
+  sum_by_rows_or_columns(
+    plan.splits,
+    piles,
+    (split, pile) => sent(split, pile),
+    split => split.piled.sum(),
+    pile => load(plan, pile),
+  )
+}
+
+pub proof fn piled_by_index(split: Split, count: Int) {
+  require 0 <= count <= split.piled.size
+  claim split.piled[..count].sum() == range_list(0, count).sum(pile => sent(split, pile))
+}
