@@ -1,0 +1,49 @@
+// Puts the old module's flat tables in this program's terms.
+import ./old_module { OldModule, no_way }
+import ./plans { Job, Patch, Plan, Split }
+import ./yard { Amount, Yard }
+
+// The job has a patch for each of the yard's `patch_squares`, in the same order.
+pub fn measure(courtyard: Yard, truck_price: Amount) -> Job {
+  squares = courtyard.patch_squares()
+  piles = courtyard.piles
+  blocked = courtyard.ground.map(ground => if ground is :obstacle { u8(1) } else { 0 })
+  steps = OldModule.measure(blocked, courtyard.width, squares, piles.map(pile => Int(pile.square)))
+
+  patches = List.filled_by(squares.size, at => Patch {
+    snow: courtyard.snow[squares[at]],
+    distances: row_of(steps, at, piles.size).map(to_distance),
+  })
+
+  Job { patches, room: piles.map(pile => pile.room), truck_price }
+}
+
+// The plan by the nearest-pile rule, which hauls whatever it doesn't pile.
+pub fn nearest_plan(job: Job) -> Plan {
+  sent = OldModule.send_nearest(
+    job.patches.flat_map(patch => patch.distances.map(from_distance)),
+    job.patches.map(patch => Int(patch.snow)),
+    job.room.map(room => Int(room)),
+  )
+
+  splits = List.filled_by(job.patches.size, at => {
+    piled = row_of(sent, at, job.room.size)
+    Split { piled: piled.map(to_amount), hauled: to_amount(job.patches[at].snow - piled.sum()) }
+  })
+
+  Plan { splits }
+}
+
+fn row_of(entries: [Int], patch: Size, pile_count: Size) -> [Int] {
+  entries[patch * pile_count..(patch + 1) * pile_count]
+}
+
+fn to_distance(steps: Int) -> Amount? {
+  if steps == no_way { none } else { to_amount(steps) }
+}
+
+fn from_distance(distance: Amount?) -> Int { distance else no_way }
+
+fn to_amount(number: Int) -> Amount {
+  Amount.of(number) else panic("the old module's answer is out of range")
+}
