@@ -1,0 +1,32 @@
+import ./flow
+import ./samples { job_of, plan_of, random_job }
+
+test "a cheapest plan meets its bound" (seed: u64) {
+  job = random_job(seed, 30, 8, 9)
+  plan = flow.solve(job)
+  expect least_cost(job, plan) == plan.cost(job)
+}
+
+test "a dearer plan doesn't" {
+  job = job_of([(5, [1, 2]), (5, [1, 9])], [5, 5], 20)
+  plan = plan_of([[5, 0, 0], [0, 5, 0]])
+  expect least_cost(job, plan) < plan.cost(job)
+}
+
+// Patch n uses pile n, and can also reach pile n - 1. Only the last has snow hauled, so each round
+// passes the truck's price back by just one pile.
+test "tolls settle along a chain of all 26 piles" {
+  patches = List.filled_by(26, at => Patch {
+    snow: if at == 25 { 2 } else { 1 },
+    distances: List.filled_by(26, pile => if at - pile is 0..=1 {
+      Amount(1 + at - pile)
+    } else {
+      none
+    }),
+  })
+
+  job = Job { patches, room: List.filled(26, 1), truck_price: 100 }
+  plan = flow.solve(job)
+  expect plan.splits[25].hauled == 1
+  expect least_cost(job, plan) == plan.cost(job)
+}
