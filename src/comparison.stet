@@ -1,0 +1,37 @@
+// Neither the C module nor the flow solver is proved, so their plans are checked here.
+import ./bound
+import ./flow
+import ./plans { Job, Plan }
+import ./survey
+import ./terms { cost, is_valid }
+
+pub type Comparison {
+  pub readonly job: Job,
+  pub readonly old_plan: Plan,
+  pub readonly new_plan: Plan,
+}
+  // Both plans account for all the snow, and overfill no pile.
+  claim is_valid(@job, @old_plan) and is_valid(@job, @new_plan)
+  // The new plan never costs more than the old one, or than any other.
+  claim cost(@job, @new_plan) <= cost(@job, @old_plan)
+  claim every other: Plan {
+    if is_valid(@job, other) { cost(@job, @new_plan) <= cost(@job, other) }
+  }
+
+pub fn Comparison.new(take job: Job) -> Comparison {
+  claim result.job == old job
+
+  old_plan = survey.nearest_plan(job)
+  new_plan = flow.solve(job)
+  checked(job, old_plan, new_plan)
+}
+
+fn checked(take job: Job, take old_plan: Plan, take new_plan: Plan) -> Comparison {
+  if not old_plan.is_valid(job) { panic("the old plan breaks the rules") }
+  if not new_plan.is_valid(job) { panic("the new plan breaks the rules") }
+  if new_plan.cost(job) > bound.least_cost(job, new_plan) {
+    panic("the new plan isn't the cheapest")
+  }
+
+  Comparison { job, old_plan, new_plan }
+}
