@@ -8,6 +8,7 @@ import ./comparison { Comparison }
 import ./survey
 import ./totals
 import ./yard_file { YardFile }
+import ./yard_map
 
 // Assigns a courtyard's snow to piles or the truck, at the least cost.
 data Options {
@@ -18,7 +19,11 @@ Options is cli.Cli { yard as "YARD" }
 
 fn report(file: YardFile) -> Text {
   both = Comparison(survey.measure(file.yard, file.truck_price))
-  [totals.units_table(file.yard.piles, both), totals.cost_table(both)].join("\n")
+  [
+    yard_map.draw(file.yard, both.new_plan),
+    totals.units_table(file.yard.piles, both),
+    totals.cost_table(both),
+  ].join("\n")
 }
 
 fn main() -> u8 {

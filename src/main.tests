@@ -16,6 +16,13 @@ fn with_tool(scene: fn()) {
 test "the whole report, from a file or standard input" with scenarios {
   expected = CommandResult {
     stdout: """
+         1       5
+      1  B . . b A +
+
+      A pile   a to pile A   ^ hauled   + split   # obstacle   = exit   @ drain
+
+      Row 1, column 6: 4 to A, 1 to B, 1 hauled
+
       Units     Room  Old  New  Left
       Pile A       4    4    4     0
       Pile B       5    5    5     0

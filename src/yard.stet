@@ -46,6 +46,11 @@ pub fn Yard.square_at(self, row: Amount, column: Amount) -> Size? {
   (row - 1) * @width + column - 1
 }
 
+// Returns the row and the column.
+pub fn Yard.position_of(self, square: Size) -> (Int, Int) {
+  (square / @width + 1, square % @width + 1)
+}
+
 // The squares that have snow, in reading order.
 pub fn Yard.patch_squares(self) -> List<Int> {
   var squares = List<Int>()

@@ -36,6 +36,7 @@ test "snow adds up, anywhere but on an obstacle" {
 test "rows and columns count from 1, and stay on the map" {
   yard = small_yard()
   expect yard.square_at(1, 1) == 0 and yard.square_at(2, 3) == 5
+  expect yard.position_of(0) == (1, 1) and yard.position_of(5) == (2, 3)
   expect yard.square_at(each(0, 3), 1) is none
   expect yard.square_at(1, each(0, 4)) is none
 }
