@@ -5,6 +5,10 @@ import ./yard { Amount, Yard }
 
 // The job has a patch for each of the yard's `patch_squares`, in the same order.
 pub fn measure(courtyard: Yard, truck_price: Amount) -> Job {
+  // The job has all of the yard's snow, and each pile's own room.
+  claim result.patches.sum(patch => Int(patch.snow)) == courtyard.snow.sum()
+  claim result.room == courtyard.piles.map(pile => pile.room)
+
   squares = courtyard.patch_squares()
   piles = courtyard.piles
   blocked = courtyard.ground.map(ground => if ground is :obstacle { u8(1) } else { 0 })

@@ -53,8 +53,12 @@ pub fn Yard.position_of(self, square: Size) -> (Int, Int) {
 
 // The squares that have snow, in reading order.
 pub fn Yard.patch_squares(self) -> List<Int> {
+  claim result.sum(square => Int(@snow.get(square) else 0)) == @snow.sum()
+
   var squares = List<Int>()
   for square, units in @snow {
+    invariant squares.sum(each => Int(@snow.get(each) else 0)) == @snow[..square].sum()
+
     if units > 0 { squares.push(square) }
   }
 
