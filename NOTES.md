@@ -17,3 +17,10 @@
 4. Snow is never pushed through an obstacle.
 5. The new plan never costs more than the old one, or than any other plan that keeps these rules.
 6. We never pay for a truck when a pile with room would take the snow for the same cost or less.
+
+## Other rules
+- A file is refused, with the line's number, if it puts a pile on an exit, a drain, an obstacle or
+  another pile, uses a letter twice, puts snow on an obstacle or prices the truck twice.
+- A square holds at most 1000000000 units in all, since the flow solver counts in 32 bits.
+- Snow that's walled off from every pile is hauled at the usual price.
+- Among equally cheap plans, the new plan is one that hauls the least.
