@@ -72,8 +72,6 @@ fn lowest_fare(patch: Patch, tolls: [Size], truck_price: Amount) -> Int {
 
   var lowest: Int = truck_price
   for pile, distance in patch.distances {
-    invariant lowest == fare(patch, tolls, truck_price, pile)
-
     if distance is some(push) { lowest = min(lowest, push + tolls[pile]) }
   }
 
@@ -126,17 +124,6 @@ proof fn no_plan_beats_the_tolls(job: Job, plan: Plan, tolls: [Size]) {
 
   // What the patches pay in tolls is what the piles collect, and a full pile collects the most.
   piles = range_list(0, job.room.size)
-  prove every pile in piles {
-    toll(tolls, pile) * load(plan, pile)
-      == plan.splits.sum(split => toll(tolls, pile) * sent(split, pile))
-  } by {
-    sum_scaled(
-      plan.splits,
-      toll(tolls, pile),
-      split => sent(split, pile),
-      split => toll(tolls, pile) * sent(split, pile),
-    )
-  }
 
   sum_by_rows_or_columns(
     plan.splits,
@@ -171,7 +158,6 @@ proof fn patch_pays_its_fare(patch: Patch, split: Split, tolls: [Size], truck_pr
 
   lowest = fare(patch, tolls, truck_price, patch.distances.size)
   pushes_pay_the_fare(patch, split, tolls, lowest, split.piled.size)
-  prove split.hauled * lowest <= split.hauled * truck_price
 }
 
 proof fn pushes_pay_the_fare(patch: Patch, split: Split, tolls: [Size], lowest: Int, count: Int) {

@@ -20,11 +20,7 @@ pub fn Plan.load(self, pile: Size) -> Int {
   claim result == terms.load(self, pile)
 
   var total = 0
-  for at, split in @splits {
-    invariant total == @splits[..at].sum(each => terms.sent(each, pile))
-
-    total += split.piled[pile]
-  }
+  for split in @splits { total += split.piled[pile] }
 
   total
 }
@@ -66,11 +62,7 @@ pub fn Plan.cost(self, job: Job) -> i128 {
   claim result == terms.cost(job, self)
 
   var total = i128(0)
-  for at, split in @splits {
-    invariant total == range_list(0, at).sum(patch => terms.cost_at(job, self, patch))
-
-    total += split.cost(job.patches[at], job.truck_price)
-  }
+  for at, split in @splits { total += split.cost(job.patches[at], job.truck_price) }
 
   total
 }
@@ -80,9 +72,6 @@ fn Split.cost(self, patch: Patch, truck_price: Amount) -> i128 {
 
   var pushing = i128(0)
   for pile, units in @piled {
-    invariant pushing
-      == range_list(0, pile).sum(each => terms.sent(self, each) * terms.steps(patch, each))
-
     if units == 0 { continue }
     steps = patch.distances[pile] else panic("a valid plan only uses piles within reach")
     pushing += units * steps

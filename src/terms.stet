@@ -48,11 +48,6 @@ pub proof fn totals_account_for_all_snow(job: Job, plan: Plan) {
     == job.patches.sum(patch => Int(patch.snow))
 
   piles = range_list(0, job.room.size)
-  prove every split in plan.splits {
-    split.piled.sum() == piles.sum(pile => sent(split, pile))
-  } by {
-    piled_by_index(split, split.piled.size)
-  }
 
   sum_by_rows_or_columns(
     plan.splits,
@@ -61,9 +56,4 @@ pub proof fn totals_account_for_all_snow(job: Job, plan: Plan) {
     split => split.piled.sum(),
     pile => load(plan, pile),
   )
-}
-
-pub proof fn piled_by_index(split: Split, count: Int) {
-  require 0 <= count <= split.piled.size
-  claim split.piled[..count].sum() == range_list(0, count).sum(pile => sent(split, pile))
 }

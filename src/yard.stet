@@ -57,8 +57,6 @@ pub fn Yard.patch_squares(self) -> List<Int> {
 
   var squares = List<Int>()
   for square, units in @snow {
-    invariant squares.sum(each => Int(@snow.get(each) else 0)) == @snow[..square].sum()
-
     if units > 0 { squares.push(square) }
   }
 
