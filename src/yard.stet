@@ -30,29 +30,44 @@ pub type Yard {
   pub readonly snow: List<Amount>,
   pub readonly piles: List<Pile> = [],
 }
-  claim @snow.size == @ground.size
+  claim @width > 0 and @ground.size % @width == 0 and @snow.size == @ground.size
+  claim every square, units in @snow { units == 0 or @ground[square] is not :obstacle }
   // No pile sits on an exit or a drain.
   claim every pile in @piles { @ground.get(pile.square) is some(:paving) }
+  // The map tells piles apart by their letters, and has room for one on each square.
+  claim every at, pile in @piles {
+    every other in @piles[..at] { other.letter < pile.letter and other.square != pile.square }
+  }
 
 pub fn Yard.new(width: Size, take ground: List<Ground>) -> Yard {
   require width > 0 and ground.size % width == 0
+  claim result.width == width and result.ground == old ground
+  claim result.piles.is_empty() and result.snow.all(units => units == 0)
 
   Yard { width, snow: List.filled(ground.size, 0), ground }
 }
 
 // Rows and columns count from 1, at the top left.
 pub fn Yard.square_at(self, row: Amount, column: Amount) -> Size? {
+  claim (result is none) == not (1 <= row <= @ground.size / @width and 1 <= column <= @width)
+  claim if result is some(square) {
+    square < @ground.size and @position_of(square) == (row, column)
+  }
+
   if not (1 <= row <= @ground.size / @width and 1 <= column <= @width) { return none }
   (row - 1) * @width + column - 1
 }
 
 // Returns the row and the column.
 pub fn Yard.position_of(self, square: Size) -> (Int, Int) {
+  claim 1 <= result.1 <= @width and (result.0 - 1) * @width + result.1 - 1 == square
+
   (square / @width + 1, square % @width + 1)
 }
 
 // The squares that have snow, in reading order.
 pub fn Yard.patch_squares(self) -> List<Int> {
+  claim result == range_list(0, @snow.size).filter(square => (@snow.get(square) else 0) > 0)
   claim result.sum(square => Int(@snow.get(square) else 0)) == @snow.sum()
 
   var squares = List<Int>()
@@ -67,12 +82,27 @@ pub fn Yard.add_snow(edit self, square: Size, units: Amount) {
   require square < @ground.size
   claim if succeeds { @snow.sum() == (old @snow).sum() + units }
 
+  // The snow lands on its own square, and only an obstacle or the limit can refuse it.
+  claim fails == (@ground[square] is :obstacle or (old @snow)[square] + units > max_amount)
+  claim every at, had in old @snow {
+    @snow[at] == if succeeds and at == square { had + units } else { had }
+  }
+
+  claim @width == old @width and @ground == old @ground and @piles == old @piles
+
   if @ground[square] is :obstacle { fail Refusal.snow_on_obstacle }
   @snow[square] = Amount.of(@snow[square] + units) else fail Refusal.too_deep
 }
 
 pub fn Yard.add_pile(edit self, pile: Pile) {
   require pile.square < @ground.size
+
+  // A pile with its own letter is accepted on any free paving, and the other piles stay.
+  claim succeeds
+    == (@ground[pile.square] is :paving
+      and (old @piles).all(other => other.letter != pile.letter and other.square != pile.square))
+  claim if succeeds { is_permutation(@piles, old @piles + [pile]) } else { @piles == old @piles }
+  claim @width == old @width and @ground == old @ground and @snow == old @snow
 
   ground = @ground[pile.square]
   if ground is not :paving { fail Refusal.pile_on(ground) }
