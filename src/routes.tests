@@ -1,0 +1,52 @@
+import ./sketches { random_sketch }
+import ./yard_file
+
+fn yard_of(map: Str) -> Yard { yard_file.parse("{map}\ntruck 1").yard }
+
+test "a push goes around an obstacle, and not through it" {
+  courtyard = yard_of(".#.\n.=@")
+  expect are_distances_to(courtyard, 0, [0, no_way, 4, 1, 2, 3])
+  expect not are_distances_to(courtyard, 0, [0, no_way, 2, 1, 2, 3])
+  expect not are_distances_to(courtyard, 0, [0, 1, 2, 1, 2, 3])
+}
+
+test "a push doesn't cut a corner, or wrap from the end of a row to the next" {
+  courtyard = yard_of("#.\n.#")
+  expect are_distances_to(courtyard, 1, [no_way, 0, no_way, no_way])
+  expect not are_distances_to(courtyard, 1, [no_way, 0, each(1, 2), no_way])
+  expect not are_distances_to(courtyard, 2, [no_way, each(1, 2), 0, no_way])
+}
+
+test "walled-off squares can't vouch for each other" {
+  expect are_distances_to(yard_of(".#.."), 0, [0, no_way, no_way, no_way])
+  expect not are_distances_to(yard_of(".#.."), 0, [0, no_way, each(-3..4), each(0..4)])
+}
+
+test "a detour, a search that stopped early and a list of the wrong size are refused" {
+  courtyard = yard_of("..\n..")
+  expect not are_distances_to(courtyard, 0, [0, 1, 3, 2])
+  expect not are_distances_to(courtyard, 0, [0, 1, 1, no_way])
+  expect not are_distances_to(courtyard, 0, [0, 1, 1])
+  expect not are_distances_to(courtyard, 0, [0, 1, 1, 2, 2])
+}
+
+test "a plain search's distances pass, and no longer do if one is changed" (
+  seed: u64,
+  pick: u16,
+  wrong: Int,
+) {
+  sketch = random_sketch(seed, 20, 1)
+  courtyard = yard_file.parse(sketch.file()).yard
+  spots = sketch.ground.keys()
+  goal = Int(seed % u64(spots.size))
+  plain = sketch.steps_to(spots[goal])
+  var steps = spots.map(spot => plain.get(spot) else no_way)
+  expect are_distances_to(courtyard, goal, steps)
+
+  square = Int(pick) % steps.size
+  right = steps[square]
+  for other in [wrong, no_way, right - 1, right + 1, right + 2] {
+    steps[square] = other
+    expect are_distances_to(courtyard, goal, steps) == (other == right)
+  }
+}

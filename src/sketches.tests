@@ -1,0 +1,101 @@
+// Random yards, described without the program's own types or code, so that tests can judge it.
+import random
+
+// Rows and columns count from 1, as they do in a yard file.
+pub data Spot { row: Int, column: Int }
+pub data SketchPile { letter: Char, spot: Spot, room: Int }
+
+// `ground` and `snow` have every spot, in reading order. The piles are in letter order.
+pub data Sketch {
+  width: Int,
+  ground: Map<Spot, Char>,
+  snow: Map<Spot, Int>,
+  piles: List<SketchPile>,
+  truck_price: Int,
+}
+
+// Each yard draws its own share of obstacles and of snow, so some are open and some are mazes, and
+// its own room and price, so the truck may take none of the snow or all of it.
+pub fn random_sketch(seed: u64, longest_side: Size, most_snow: Size) -> Sketch {
+  var rng = random.new(seed)
+  width = 1 + rng.below(longest_side)
+  height = 1 + rng.below(longest_side)
+  percent_blocked = rng.below(45)
+  percent_snowy = rng.below(101)
+
+  var ground = Map<Spot, Char>(), snow = Map<Spot, Int>()
+  for row in 1..=height {
+    for column in 1..=width {
+      spot = Spot { row, column }
+      is_blocked = rng.below(100) < percent_blocked
+      ground[spot] = if is_blocked { '#' } else { "=@........".char_list()[rng.below(10)] }
+      snow[spot] = if is_blocked or rng.below(100) >= percent_snowy {
+        0
+      } else {
+        1 + rng.below(most_snow)
+      }
+    }
+  }
+
+  var paving = ground.keys().filter(spot => ground.get(spot) == '.')
+  var letters = "ABCDEFGHIJKLMNOPQRSTUVWXYZ".char_list()
+  rng.shuffle(edit paving)
+  rng.shuffle(edit letters)
+  pile_count = rng.below(min(paving.size, letters.size) + 1)
+  most_room = min(3 * snow.values().sum() / (pile_count + 1) + 1, 1_000_000_000)
+  piles = List.filled_by(pile_count, at => SketchPile {
+    letter: letters[at],
+    spot: paving[at],
+    room: rng.below(most_room + 1),
+  })
+
+  truck_price = rng.below([4, width + height, 1_000_000_001][rng.below(3)])
+  Sketch { width, ground, snow, piles: piles.sorted_by(pile => pile.letter), truck_price }
+}
+
+// The yard file. Snow that doesn't fit in the map gets a line of its own, and the piles are in
+// reading order, which isn't the order of their letters.
+pub fn Sketch.file(self) -> Text {
+  var map = "", statements = ""
+  for spot, symbol in @ground {
+    units = @snow_at(spot)
+    digit = if symbol == '.' { min(units, 9) } else { 0 }
+    map.add(if digit > 0 { "{digit}" } else { "{symbol}" })
+    if spot.column == @width { map.add("\n") }
+
+    place = "at {spot.row} {spot.column}"
+    if units > digit { statements.add("snow {units - digit} {place}\n") }
+    if @pile_at(spot) is some(pile) {
+      statements.add("pile {pile.letter} {place} room {pile.room}\n")
+    }
+  }
+
+  "{map}{statements}truck {@truck_price}\n"
+}
+
+pub fn Sketch.snow_at(self, spot: Spot) -> Int { @snow.get(spot) else panic("off the map") }
+
+pub fn Sketch.pile_at(self, spot: Spot) -> SketchPile? {
+  @piles.first_where(pile => pile.spot == spot)
+}
+
+// The fewest steps to `goal`, for each spot that can reach it. Each ring is the open spots beside
+// the ring before it that no earlier ring has.
+pub fn Sketch.steps_to(self, goal: Spot) -> Map<Spot, Int> {
+  var steps = Map<Spot, Int>(), ring: List<Spot> = [goal], count = 0
+  while not ring.is_empty() {
+    var next = List<Spot>()
+    for spot in ring {
+      if steps.has(spot) or (@ground.get(spot) else '#') == '#' { continue }
+      steps[spot] = count
+      for (down, right) in [(-1, 0), (1, 0), (0, -1), (0, 1)] {
+        next.push(Spot { row: spot.row + down, column: spot.column + right })
+      }
+    }
+
+    ring = next
+    count += 1
+  }
+
+  steps
+}
