@@ -15,7 +15,8 @@
 /* Fills the table `distances` with the fewest steps from each patch to each pile, or SNOW_NO_WAY.
  * A step goes up, down, left or right, to a square whose entry in `blocked` is 0.
  *
- * `patches` and `piles` hold the numbers of open squares. Returns false if memory runs out.
+ * `patches` and `piles` hold the numbers of squares. A blocked one has no way to anywhere.
+ * Returns false if memory runs out.
  */
 bool snow_measure(const uint8_t *blocked, size_t width, size_t height,
                   const int64_t *patches, size_t patch_count,

@@ -1,6 +1,7 @@
 // Puts the old module's flat tables in this program's terms.
 import ./old_module { OldModule, no_way }
 import ./plans { Job, Patch, Plan, Split }
+import ./routes
 import ./yard { Amount, Yard }
 
 // The job has a patch for each of the yard's `patch_squares`, in the same order.
@@ -12,14 +13,32 @@ pub fn measure(courtyard: Yard, truck_price: Amount) -> Job {
   squares = courtyard.patch_squares()
   piles = courtyard.piles
   blocked = courtyard.ground.map(ground => if ground is :obstacle { u8(1) } else { 0 })
-  steps = OldModule.measure(blocked, courtyard.width, squares, piles.map(pile => Int(pile.square)))
+
+  // One pile at a time, so that only one list as large as the yard is held.
+  by_pile = piles.map(pile => {
+    steps = steps_to(courtyard, blocked, pile.square)
+    squares.map(square => to_distance(steps[square]))
+  })
 
   patches = List.filled_by(squares.size, at => Patch {
     snow: courtyard.snow[squares[at]],
-    distances: row_of(steps, at, piles.size).map(to_distance),
+    distances: by_pile.map(distances => distances[at]),
   })
 
   Job { patches, room: piles.map(pile => pile.room), truck_price }
+}
+
+// Measures from every square, with snow or without, since the check needs them all.
+fn steps_to(courtyard: Yard, blocked: [u8], goal: Size) -> List<Int> {
+  claim routes.are_right(courtyard, goal, result)
+
+  everywhere = List.filled_by(blocked.size, square => Int(square))
+  steps = OldModule.measure(blocked, courtyard.width, everywhere, [goal])
+  if not routes.are_distances_to(courtyard, goal, steps) {
+    panic("the old module's distances are wrong")
+  }
+
+  steps
 }
 
 // The plan by the nearest-pile rule, which hauls whatever it doesn't pile.

@@ -1,6 +1,7 @@
 import sim
 import tasks
 import ./samples { job_of, plan_of, random_job }
+import ./sketches { random_sketch }
 import ./yard_file
 
 fn job_in(text: Str) -> Job {
@@ -23,6 +24,44 @@ test "pushes cross exits, drains and piles, but not obstacles" {
 test "a yard may have no piles or no snow" {
   expect job_in("12\ntruck 9") == job_of([(1, []), (2, [])], [], 9)
   expect job_in("..\ntruck 9\npile A at 1 1 room 4") == job_of([], [4], 9)
+}
+
+test "a yard's job matches a plain search from each pile" (seed: u64) {
+  sketch = random_sketch(seed, 30, 99)
+  steps = sketch.piles.map(pile => sketch.steps_to(pile.spot))
+  patches = sketch.snow.keys().filter(spot => sketch.snow_at(spot) > 0).map(spot => Patch {
+    snow: sketch.snow_at(spot),
+    distances: steps.map(to_pile => to_pile.get(spot).map(count => Amount(count))),
+  })
+
+  room = sketch.piles.map(pile => Amount(pile.room))
+  expect job_in(sketch.file()) == Job { patches, room, truck_price: sketch.truck_price }
+}
+
+test "a push along a winding passage may be too long for 16 bits" {
+  lane = ".".repeat(400)
+  wall = "#".repeat(399)
+  map = "{lane}\n{wall}.\n{lane}\n.{wall}\n".repeat(100)
+  expect job_in("{map}pile A at 1 1 room 4\nsnow 3 at 400 1\ntruck 9")
+    == job_of([(3, [200 * 401 - 1])], [4], 9)
+}
+
+test "a wrong distance from C stops the program, even on a square with no snow" {
+  yard = ".#3\n...\npile A at 1 1 room 4\ntruck 9"
+  OldModule.measure.answer_next([0, no_way, 4, 1, 2, 3])
+  expect job_in(yard) == job_of([(3, [4])], [4], 9)
+
+  sim.allow_panics(1)
+  OldModule.measure.answer_next(
+    each(
+      [0, 1, 2, 1, 2, 3],
+      [0, no_way, 2, 1, 2, 3],
+      [0, no_way, 6, 1, 2, 3],
+      [0, no_way, no_way, 1, 2, 3],
+      [0, no_way, 4, 3, 2, 3],
+    )
+  )
+  expect tasks.isolated(() => job_in(yard)) fails tasks.StopReport { .. }
 }
 
 test "the old rule hauls only what's left, however cheap the truck is" {
