@@ -6,6 +6,7 @@ import io
 import system
 import ./comparison { Comparison }
 import ./survey
+import ./terms
 import ./totals
 import ./yard_file { YardFile }
 import ./yard_map
@@ -18,6 +19,14 @@ data Options {
 Options is cli.Cli { yard as "YARD" }
 
 fn report(file: YardFile) -> Text {
+  // There's one comparison, for this file's yard and price, and its new plan is the one that's
+  // drawn.
+  claim Comparison.new.calls.size == 1
+  claim before Comparison.new(job) { terms.is_job_for(file.yard, file.truck_price, job) }
+  claim before yard_map.draw(courtyard, plan) {
+    courtyard == file.yard and last Comparison.new returned both and plan == both.new_plan
+  }
+
   both = Comparison(survey.measure(file.yard, file.truck_price))
   [
     yard_map.draw(file.yard, both.new_plan),

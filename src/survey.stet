@@ -2,6 +2,7 @@
 import ./old_module { OldModule, no_way }
 import ./plans { Job, Patch, Plan, Split }
 import ./routes
+import ./terms
 import ./yard { Amount, Yard }
 
 // The job has a patch for each of the yard's `patch_squares`, in the same order.
@@ -10,16 +11,15 @@ pub fn measure(courtyard: Yard, truck_price: Amount) -> Job {
   claim result.patches.sum(patch => Int(patch.snow)) == courtyard.snow.sum()
   claim result.room == courtyard.piles.map(pile => pile.room)
 
+  // Each patch has its own square's snow and distances, and the truck has its price.
+  claim terms.is_job_for(courtyard, truck_price, result)
+
   squares = courtyard.patch_squares()
   piles = courtyard.piles
   blocked = courtyard.ground.map(ground => if ground is :obstacle { u8(1) } else { 0 })
 
   // One pile at a time, so that only one list as large as the yard is held.
-  by_pile = piles.map(pile => {
-    steps = steps_to(courtyard, blocked, pile.square)
-    squares.map(square => to_distance(steps[square]))
-  })
-
+  by_pile = piles.map(pile => distances_to(courtyard, blocked, squares, pile.square))
   patches = List.filled_by(squares.size, at => Patch {
     snow: courtyard.snow[squares[at]],
     distances: by_pile.map(distances => distances[at]),
@@ -28,17 +28,18 @@ pub fn measure(courtyard: Yard, truck_price: Amount) -> Job {
   Job { patches, room: piles.map(pile => pile.room), truck_price }
 }
 
-// Measures from every square, with snow or without, since the check needs them all.
-fn steps_to(courtyard: Yard, blocked: [u8], goal: Size) -> List<Int> {
-  claim routes.are_right(courtyard, goal, result)
+fn distances_to(courtyard: Yard, blocked: [u8], squares: [Int], goal: Size) -> List<Amount?> {
+  claim result.size == squares.size
+  claim every at, square in squares { terms.is_distance(courtyard, square, goal, result[at]) }
 
+  // The check needs the distance from every square, with snow or without.
   everywhere = List.filled_by(blocked.size, square => Int(square))
   steps = OldModule.measure(blocked, courtyard.width, everywhere, [goal])
   if not routes.are_distances_to(courtyard, goal, steps) {
     panic("the old module's distances are wrong")
   }
 
-  steps
+  squares.map(square => to_distance(steps[square]))
 }
 
 // The plan by the nearest-pile rule, which hauls whatever it doesn't pile.

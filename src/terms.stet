@@ -1,6 +1,39 @@
-// What makes a plan valid, and what it costs. Claims are stated in these terms, which call none of
-// the code that they judge.
+// What a yard's job is, what makes a plan valid, and what it costs. Claims are stated in these
+// terms, which call none of the code that they judge.
 import ./plans { Job, Patch, Plan, Split }
+import ./routes { Route, is_cut_off, is_shortest }
+import ./yard { Amount, Yard }
+
+// The job has the yard's piles, and a patch for each square that has snow, in reading order.
+pub spec fn is_job_for(courtyard: Yard, truck_price: Int, job: Job) -> Bool {
+  squares = snowy_squares(courtyard)
+  job.truck_price == truck_price
+    and job.room == courtyard.piles.map(pile => pile.room)
+    and job.patches.size == squares.size
+    and every at, patch in job.patches { is_patch_on(courtyard, squares[at], patch) }
+}
+
+pub spec fn snowy_squares(courtyard: Yard) -> [Int] {
+  range_list(0, courtyard.snow.size).filter(square => (courtyard.snow.get(square) else 0) > 0)
+}
+
+// The patch has this square's snow, and its true distance to each pile.
+pub spec fn is_patch_on(courtyard: Yard, square: Int, patch: Patch) -> Bool {
+  courtyard.snow.get(square) == patch.snow
+    and patch.distances.size == courtyard.piles.size
+    and every at, pile in courtyard.piles {
+      is_distance(courtyard, square, pile.square, patch.distances[at])
+    }
+}
+
+pub spec fn is_distance(courtyard: Yard, from: Int, to: Int, distance: Amount?) -> Bool {
+  opaque
+
+  match distance {
+    some(count) => is_shortest(courtyard, from, to, count)
+    none => is_cut_off(courtyard, from, to)
+  }
+}
 
 // Every patch is cleared, and no pile gets more than it has room for.
 pub spec fn is_valid(job: Job, plan: Plan) -> Bool {
@@ -56,4 +89,17 @@ pub proof fn totals_account_for_all_snow(job: Job, plan: Plan) {
     split => split.piled.sum(),
     pile => load(plan, pile),
   )
+}
+
+// Whatever a plan pushes has a way to its pile around the obstacles, of the length that's paid for.
+pub proof fn no_push_crosses_an_obstacle(courtyard: Yard, job: Job, plan: Plan) {
+  require is_job_for(courtyard, job.truck_price, job), is_valid(job, plan)
+  claim every at, square in snowy_squares(courtyard) {
+    every number, pile in courtyard.piles {
+      sent(plan.splits[at], number) == 0 or any route: Route {
+        route.leads(courtyard, square, pile.square)
+          and route.steps() == steps(job.patches[at], number)
+      }
+    }
+  }
 }
