@@ -3,7 +3,7 @@ import ./bound
 import ./flow
 import ./plans { Job, Plan }
 import ./survey
-import ./terms { cost, is_valid }
+import ./terms { cost, is_valid, wastes_the_truck }
 
 pub type Comparison {
   pub readonly job: Job,
@@ -17,6 +17,8 @@ pub type Comparison {
   claim every other: Plan {
     if is_valid(@job, other) { cost(@job, @new_plan) <= cost(@job, other) }
   }
+  // The new plan hauls nothing that a pile with room would take for the same cost or less.
+  claim not wastes_the_truck(@job, @new_plan)
 
 pub fn Comparison.new(take job: Job) -> Comparison {
   claim result.job == old job
@@ -32,6 +34,9 @@ fn checked(take job: Job, take old_plan: Plan, take new_plan: Plan) -> Compariso
   if new_plan.cost(job) > bound.least_cost(job, new_plan) {
     panic("the new plan isn't the cheapest")
   }
+
+  // The cost can't show this, since a tie between a pile and the truck costs the same either way.
+  if new_plan.wastes_the_truck(job) { panic("the new plan hauls snow that a pile would take") }
 
   Comparison { job, old_plan, new_plan }
 }

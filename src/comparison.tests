@@ -33,3 +33,12 @@ test "a plan that overfills, loses snow or isn't the cheapest stops the program"
   sim.allow_panics(1)
   expect tasks.isolated(() => checked(job, old_plan, new_plan)) fails tasks.StopReport { .. }
 }
+
+test "a cheapest plan that gives a tie to the truck stops the program" {
+  job = job_of([(5, [9])], [5], 9)
+  piled = plan_of([[5, 0]])
+  expect checked(job, piled, piled).new_plan == piled
+
+  sim.allow_panics(1)
+  expect tasks.isolated(() => checked(job, piled, plan_of([[4, 1]]))) fails tasks.StopReport { .. }
+}

@@ -1,3 +1,5 @@
+import ./bound
+import ./plans { Patch }
 import ./samples { job_of, plan_of, random_job }
 
 test "the handy pile is saved for the patch that has no other nearby" {
@@ -51,4 +53,22 @@ test "no plan is cheaper, or as cheap with less hauling" (seed: u64) {
 
   expect plan.is_valid(job)
   expect (Int(plan.cost(job)), plan.hauled()) == best_by_trial(units, edit room, job.truck_price)
+}
+
+// At a thousand times the costs, an extra 1 for each hauled unit can only break ties, since there
+// are fewer than a thousand units.
+test "a larger job's plan also hauls the least among the cheapest" (seed: u64) {
+  job = random_job(seed, 60, 26, 9)
+  plan = solve(job)
+  tilted = Job {
+    patches: job.patches.map(patch => Patch {
+      snow: patch.snow,
+      distances: patch.distances.map(distance => distance.map(steps => Amount(1000 * steps))),
+    }),
+    room: job.room,
+    truck_price: 1000 * job.truck_price + 1,
+  }
+
+  expect plan.is_valid(tilted)
+  expect plan.cost(tilted) == bound.least_cost(tilted, plan)
 }

@@ -57,6 +57,24 @@ fn Split.clears(self, patch: Patch) -> Bool {
   @piled.sum() + @hauled == patch.snow
 }
 
+pub fn Plan.wastes_the_truck(self, job: Job) -> Bool {
+  require @splits.size == job.patches.size
+  claim result == terms.wastes_the_truck(job, self)
+
+  for pile, room in job.room {
+    if @load(pile) >= room { continue }
+    for at, patch in job.patches {
+      if @splits[at].hauled > 0
+          and patch.distances[pile] is some(push)
+          and push <= job.truck_price {
+        return true
+      }
+    }
+  }
+
+  false
+}
+
 pub fn Plan.cost(self, job: Job) -> i128 {
   require @splits.size == job.patches.size
   claim result == terms.cost(job, self)

@@ -28,6 +28,14 @@ test "a plan can't skip a patch or make up a pile" {
   expect not plan_of([[4, 0, 1, 0], [2, 0, 0, 1]]).is_valid(two_patches())
 }
 
+test "the truck is wasted only if a pile with room is in reach, and no dearer" {
+  plan = plan_of([[0, 4, 1], [3, 0, 0]])
+  expect plan.wastes_the_truck(job_of([(5, [7, 1]), (3, [1, 1])], [4, 4], each(7, 8)))
+  expect not plan.wastes_the_truck(job_of([(5, [7, 1]), (3, [1, 1])], [4, 4], 6))
+  expect not plan.wastes_the_truck(job_of([(5, [7, 1]), (3, [1, 1])], [3, 4], 7))
+  expect not plan.wastes_the_truck(job_of([(5, [none, 1]), (3, [1, 1])], [4, 4], 7))
+}
+
 test "a cost can pass 64 bits" {
   most = yard.max_amount
   job = job_of(List.filled(10, (most, [])), [], most)

@@ -49,6 +49,15 @@ pub spec fn clears(patch: Patch, split: Split) -> Bool {
     and every pile, units in split.piled { units == 0 or patch.distances[pile] is not none }
 }
 
+// Some snow is hauled, though a pile with room would take it for the same cost or less.
+pub spec fn wastes_the_truck(job: Job, plan: Plan) -> Bool {
+  any at, patch in job.patches {
+    plan.splits.get(at) is some(split) and split.hauled > 0 and any pile, room in job.room {
+      load(plan, pile) < room and patch.distances[pile] is some(push) and push <= job.truck_price
+    }
+  }
+}
+
 pub spec fn load(plan: Plan, pile: Int) -> Int { plan.splits.sum(split => sent(split, pile)) }
 
 pub spec fn hauled(plan: Plan) -> Int { plan.splits.sum(split => Int(split.hauled)) }
