@@ -1,5 +1,7 @@
 // These tests run the real main, and the real C module, on a simulated machine.
 import server/scenarios { CommandResult, run_command }
+import ./read_back { expect_true_report }
+import ./sketches { Sketch, random_sketch, sketch_of_size }
 
 // The old rule fills A from the first patch, so the second has a long push and needs the truck.
 const passage = """
@@ -47,6 +49,37 @@ test "the whole report, from a file or standard input" with scenarios {
 test "a pile's leftover room is the new plan's" {
   expect report(yard_file.parse(passage.replace("truck 20", "truck 4")))
     .contains("Pile B       5    5    4     1\n")
+}
+
+fn report_on(sketch: Sketch) -> Text { report(yard_file.parse(sketch.file())) }
+
+test "a random yard's report reads back as one valid plan" (seed: u64) {
+  sketch = random_sketch(seed, 16, each(12, 1_000_000_000))
+  expect_true_report(sketch, report_on(sketch))
+}
+
+test "small yards' reports read back, and between them have every kind of patch" {
+  var reports = ""
+  for seed in 0..200 {
+    sketch = random_sketch(u64(seed), 6, 12)
+    printed = report_on(sketch)
+    expect_true_report(sketch, printed)
+    reports.add(printed)
+  }
+
+  for sign in [" a ", " z ", "^ ^", " + ", " to A, ", " to Z, ", " hauled\n"] {
+    expect reports.lines().any(line => not line.starts_with("A pile") and "{line}\n".contains(sign))
+  }
+}
+
+test "the command's report reads back with rows or columns past 100" with scenarios {
+  (width, height) = each((110, 8), (8, 110))
+  sketch = sketch_of_size(1, width, height, 12)
+  with_tool(() => {
+    run = run_command("", input: sketch.file())
+    expect run.exit_code == 0
+    expect_true_report(sketch, run.stdout)
+  })
 }
 
 test "a pile on a drain is refused, and no plan is printed" with scenarios {

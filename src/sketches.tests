@@ -14,12 +14,15 @@ pub data Sketch {
   truck_price: Int,
 }
 
-// Each yard draws its own share of obstacles and of snow, so some are open and some are mazes, and
-// its own room and price, so the truck may take none of the snow or all of it.
 pub fn random_sketch(seed: u64, longest_side: Size, most_snow: Size) -> Sketch {
   var rng = random.new(seed)
-  width = 1 + rng.below(longest_side)
-  height = 1 + rng.below(longest_side)
+  sketch_of_size(seed +% 1, 1 + rng.below(longest_side), 1 + rng.below(longest_side), most_snow)
+}
+
+// Each yard draws its own share of obstacles and of snow, so some are open and some are mazes, and
+// its own room and price, so the truck may take none of the snow or all of it.
+pub fn sketch_of_size(seed: u64, width: Size, height: Size, most_snow: Size) -> Sketch {
+  var rng = random.new(seed)
   percent_blocked = rng.below(45)
   percent_snowy = rng.below(101)
 

@@ -1,0 +1,188 @@
+// Reads a printed report as a caretaker would, and holds it against the yard that it's for. Nothing
+// here calls the program's code.
+import ./sketches { Sketch, Spot }
+
+// Where snow goes: a pile's capital letter, or this.
+const truck = '^'
+
+data Move { from: Spot, to: Char, units: Int }
+
+// For each pile's letter, the steps from each spot that can reach it.
+type Distances = Map<Char, Map<Spot, Int>>
+
+// The map and the list give one valid plan for `sketch`, and the tables have that plan's numbers
+// beside those of the nearest-pile rule.
+pub fn expect_true_report(sketch: Sketch, report: Str) {
+  parts = report.split_text("\n\n").list()
+  expect parts.size is 4 | 5
+  notes = if parts.size == 5 { read_notes(parts[2]) } else { [] }
+  new_moves = read_plan(sketch, read_map(parts[0]), notes)
+
+  distances: Distances = Map.of(sketch.piles, pile => (pile.letter, sketch.steps_to(pile.spot)))
+  expect_rules_kept(sketch, distances, new_moves)
+
+  old_moves = nearest_pile_moves(sketch, distances)
+  expect cells(parts[parts.size - 2]) == units_rows(sketch, old_moves, new_moves)
+  expect cells(parts[parts.size - 1]) == cost_rows(sketch, distances, old_moves, new_moves)
+}
+
+// Places each symbol by its row's number and by the ruler above it.
+fn read_map(picture: Str) -> Map<Spot, Char> {
+  lines = picture.lines()
+  ruler = lines[0]
+  first = ruler.find('1') else panic("there's no ruler")
+
+  var symbols = Map<Spot, Char>()
+  for line in lines[1..] {
+    row = number(line[..first].trim())
+    for at in first..line.size by 2 {
+      spot = Spot { row, column: (at - first) / 2 + 1 }
+      expect line[at - 1] == ' ' and not symbols.has(spot)
+      if spot.column % 5 == 0 { expect ruler[..at + 1].ends_with(" {spot.column}") }
+      symbols[spot] = Char(line[at])
+    }
+  }
+
+  symbols
+}
+
+// Each line is like "Row 4, column 18: 3 to B, 1 hauled".
+fn read_notes(list: Str) -> List<Move> {
+  var moves = List<Move>()
+  for line in list.lines() {
+    (place, some(shares)) = line.cut(':') else panic("a note has no colon")
+    ["Row", row, "column", column] = place.words().list() else panic("a note has no place")
+    from = Spot { row: number(row.trim_suffix(",")), column: number(column) }
+    expect moves.all(move => move.from != from)
+
+    for share in shares.split(',') {
+      moves.push(match share.words().list() {
+        [units, "to", letter] if letter.size == 1 => Move {
+          from,
+          to: Char(letter[0]),
+          units: number(units),
+        }
+        [units, "hauled"] => Move { from, to: truck, units: number(units) }
+        else => panic("a note has no destination")
+      })
+    }
+  }
+
+  moves
+}
+
+// A patch is either lettered on the map or listed below it, and never both.
+fn read_plan(sketch: Sketch, symbols: Map<Spot, Char>, notes: [Move]) -> List<Move> {
+  expect symbols.keys() == sketch.ground.keys()
+
+  var moves = copy notes
+  for spot, symbol in symbols {
+    units = sketch.snow_at(spot)
+    bare = sketch.pile_at(spot)?.letter else sketch.ground.get(spot) else panic("off the map")
+    listed = notes.count(move => move.from == spot)
+    if bare != '.' or units == 0 {
+      expect symbol == bare
+    } else if symbol == '+' {
+      expect listed > 1
+    } else {
+      expect symbol is 'a'..='z' | '^' and listed == 0
+      moves.push(Move { from: spot, to: symbol.upper_ascii(), units })
+    }
+  }
+
+  moves
+}
+
+fn expect_rules_kept(sketch: Sketch, distances: Distances, moves: [Move]) {
+  var left = copy sketch.snow
+  for move in moves {
+    expect move.units > 0 and left.has(move.from)
+    expect move.to == truck or steps(distances, move.from, move.to) is not none
+    left.get_or_insert(move.from, 0) -= move.units
+  }
+
+  expect left.all((_, units) => units == 0)
+
+  hauls = moves.filter(move => move.to == truck)
+  for pile in sketch.piles {
+    load = units_to(pile.letter, moves)
+    expect load <= pile.room
+    expect load == pile.room or not hauls.any(haul => {
+      steps(distances, haul.from, pile.letter) is some(push) and push <= sketch.truck_price
+    })
+  }
+}
+
+fn nearest_pile_moves(sketch: Sketch, distances: Distances) -> List<Move> {
+  var moves = List<Move>(), room = Map.of(sketch.piles, pile => (pile.letter, pile.room))
+  for from, snow in sketch.snow {
+    var left = snow
+    in_reach = room.keys().filter_map(to => steps(distances, from, to).map(push => (push, to)))
+    for (_, to) in in_reach.sorted() {
+      edit free = room.get_or_insert(to, 0)
+      units = min(left, free)
+      if units > 0 { moves.push(Move { from, to, units }) }
+      free -= units
+      left -= units
+    }
+
+    if left > 0 { moves.push(Move { from, to: truck, units: left }) }
+  }
+
+  moves
+}
+
+fn units_rows(sketch: Sketch, old_moves: [Move], new_moves: [Move]) -> List<Text> {
+  var rows: List<Text> = ["Units Room Old New Left"]
+  for pile in sketch.piles {
+    old_load = units_to(pile.letter, old_moves)
+    new_load = units_to(pile.letter, new_moves)
+    rows.push("Pile {pile.letter} {pile.room} {old_load} {new_load} {pile.room - new_load}")
+  }
+
+  snow = sketch.snow.values().sum()
+  rows.push("Hauled {units_to(truck, old_moves)} {units_to(truck, new_moves)}")
+  rows.push("All snow {snow} {snow}")
+  rows
+}
+
+fn cost_rows(
+  sketch: Sketch,
+  distances: Distances,
+  old_moves: [Move],
+  new_moves: [Move],
+) -> List<Text> {
+  (old_pushing, old_hauling) = costs(sketch, distances, old_moves)
+  (new_pushing, new_hauling) = costs(sketch, distances, new_moves)
+  saved = old_pushing + old_hauling - new_pushing - new_hauling
+  expect saved >= 0
+
+  [
+    "Cost Old New",
+    "Pushing {old_pushing} {new_pushing}",
+    "Hauling {old_hauling} {new_hauling}",
+    "Total {old_pushing + old_hauling} {new_pushing + new_hauling}",
+    "Saved {saved}",
+  ]
+}
+
+// Returns the costs of pushing and of hauling.
+fn costs(sketch: Sketch, distances: Distances, moves: [Move]) -> (i128, i128) {
+  var pushing = i128(0)
+  for move in moves {
+    if steps(distances, move.from, move.to) is some(push) { pushing += i128(move.units) * push }
+  }
+
+  (pushing, i128(units_to(truck, moves)) * sketch.truck_price)
+}
+
+fn steps(distances: Distances, from: Spot, to: Char) -> Int? { (try distances.get(to)).get(from) }
+
+fn units_to(to: Char, moves: [Move]) -> Int {
+  moves.sum(move => if move.to == to { move.units } else { 0 })
+}
+
+// A table's rows, with one space between the cells.
+fn cells(rows: Str) -> List<Text> { rows.lines().map(row => row.words().list().join(" ")) }
+
+fn number(digits: Str) -> Int { digits.to_int() else panic("that isn't a number") }
