@@ -1,5 +1,6 @@
 #!/bin/sh
-# Plans a yard of 200 by 200 squares with all 26 piles, and checks the rules on the printed totals.
+# Plans a yard of 200 by 200 squares with all 26 piles, and checks the rules on the printed totals,
+# and that the map and its list add up to them.
 set -eu
 
 awk 'BEGIN {
@@ -27,3 +28,26 @@ awk -v snow="$(cat snow)" '
   $1 == "Total" { saved = $2 - $3 }
   END { exit !(piles == 26 && !overfull && old == snow && new == snow && hauled == snow - room && saved > 0) }
 ' out || { tail -n 36 out; exit 1; }
+
+# A row of the map is its number and then 200 symbols. A note names a pile, or says "hauled".
+awk '
+  FILENAME == "yard" { rows[FNR] = $0; next }
+  NF == 201 {
+    for (column = 1; column <= 200; column++) {
+      symbol = $(column + 1)
+      units = substr(rows[$1], column, 1)
+      if (symbol == "^") sent["hauled"] += units
+      else if (index("abcdefghijklmnopqrstuvwxyz", symbol)) sent[toupper(symbol)] += units
+    }
+  }
+  $1 == "Row" {
+    split($0, halves, ": ")
+    for (n = split(halves[2], shares, ", "); n > 0; n--) {
+      last = split(shares[n], words, " ")
+      sent[words[last]] += words[1]
+    }
+  }
+  $1 == "Pile" { wrong += sent[$2] != $5 }
+  $1 == "Hauled" { wrong += sent["hauled"] != $3 }
+  END { exit wrong > 0 }
+' yard out || { echo "the map and its list don't add up to the totals" >&2; exit 1; }
