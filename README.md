@@ -67,7 +67,7 @@ Saved           711
 
 The map shows the new plan, and Left is the room that a pile has after it. A patch is listed below the map if it's split, or if it lies on an exit, a drain or a pile's own square.
 
-The exit code is 1 for a mistake in the yard file, 2 for a wrong option or a file that can't be read, and 3 if output was lost.
+The exit code is 1 for a mistake in the yard file, 2 for a wrong option or a file that can't be read, 3 if output was lost, and 101 if one of the checks below fails.
 
 ## The yard file
 | Line | Meaning |
@@ -84,18 +84,23 @@ Rows and columns count from 1, at the top left. Numbers are whole, from 0 to 100
 A yard of 200 by 200 squares with 26 piles takes about 2 seconds. One of 500 by 500 takes about 12 seconds and 750 MB.
 
 ## What's proved
-- No pile sits on an exit, a drain or an obstacle.
-- The planners are given the yard's full amount of snow, and each pile's remaining capacity.
+The proofs start from the yard and the price as they were read, and stop at the plans that are handed over for printing. Reading the file and printing the report are only tested.
+
+- No pile sits on an exit, a drain or an obstacle, no two piles share a letter or a square, and no snow lies on an obstacle.
+- Snow or a pile that's added to a yard lands on the square that it was given, and changes nothing else. It's refused only if it breaks one of those rules or the limit on a square's snow.
+- The planners are given each square's own snow, each pile's remaining capacity and the truck's price. The plan that's handed over to be drawn is the new one, for that yard.
 
 ## What's checked on every run
-The C module and the flow solver aren't proved, so their plans are checked, and the program panics sooner than print one that fails. It's proved that plans which pass keep these rules, taking the measured distances as given:
+The C module and the flow solver aren't proved, so their answers are checked, and the program panics sooner than print a report from one that fails. It's proved that answers which pass keep these rules:
 
-- Every patch's snow is piled or hauled, in whole units, and the totals add up to all the snow.
-- No pile gets more than it has room for, or any snow from a patch that can't reach it.
+- Each patch has its own distance to each pile, which is the length of a shortest way around the obstacles. A pile counts as out of reach only if there's no way to it. Right distances always pass this check.
+- In both plans, every patch's snow is piled or hauled, in whole units, and the totals add up to all the snow.
+- In both plans, no pile gets more than it has room for, and every push has a way around the obstacles, of the length that it's charged for.
 - The new plan costs no more than the old one, or than any other plan that keeps these rules.
+- The new plan hauls nothing that a pile with room left would take for the same cost or less.
 
 ## What's only tested
-- That the plans pass those checks.
-- The C module's distances around obstacles and its nearest-pile rule, each against a plain version.
-- That nothing is hauled which a pile with room would take as cheaply.
-- Reading the yard file, and printing the map and the tables.
+- That the C module's and the solver's answers pass those checks, so that there is a report. The distances are also compared with a plain search, on random yards of up to 30 by 30.
+- That the old plan follows the nearest-pile rule, against a plain version.
+- That the new plan hauls the least among equally cheap plans.
+- Reading the yard file and printing the report. Random yards are written out as files, and their reports are read back to see that the map, the list, the totals and the costs all describe one valid plan for that file. On a yard of 200 by 200, the map and the list are added up and compared with the totals.
