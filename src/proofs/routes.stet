@@ -80,11 +80,8 @@ proof fn no_route_is_shorter(
   claim 0 <= steps[route.squares[at]] <= route.steps() - at
   decreases route.steps() - at
 
-  prove fits(courtyard, goal, steps, route.squares[at])
-
   if at < route.steps() {
     no_route_is_shorter(courtyard, goal, steps, route, from, at + 1)
-    neighbors_are_a_step_apart(courtyard, route.squares[at], route.squares[at + 1])
   }
 }
 
@@ -96,8 +93,6 @@ proof fn a_route_exists(courtyard: Yard, goal: Int, steps: [Int], square: Int) {
   }
 
   decreases steps[square]
-
-  prove fits(courtyard, goal, steps, square)
 
   if square == goal {
     prove Route { squares: [goal] }.leads(courtyard, square, goal)
@@ -122,8 +117,6 @@ proof fn right_distance_fits(courtyard: Yard, goal: Int, steps: [Int], square: I
   require are_right(courtyard, goal, steps), 0 <= square < steps.size
   claim fits(courtyard, goal, steps, square)
 
-  prove is_right(courtyard, goal, square, steps[square])
-
   if not is_open(courtyard, square) { return }
   if square == goal {
     prove Route { squares: [goal] }.leads(courtyard, square, goal)
@@ -136,8 +129,6 @@ proof fn right_distance_fits(courtyard: Yard, goal: Int, steps: [Int], square: I
       0 <= steps[square] <= steps[other] + 1
     }
   } by {
-    neighbors_are_a_step_apart(courtyard, square, other)
-    prove is_right(courtyard, goal, other, steps[other])
     prove every rest: Route {
       if rest.leads(courtyard, other, goal) { 0 <= steps[square] <= rest.steps() + 1 }
     } by {
@@ -154,8 +145,6 @@ proof fn right_distance_fits(courtyard: Yard, goal: Int, steps: [Int], square: I
     }
   } by {
     spec next = route.squares[1]
-    neighbors_are_a_step_apart(courtyard, square, next)
-    prove is_right(courtyard, goal, next, steps[next])
     prove Route { squares: route.squares[1..] }.leads(courtyard, next, goal)
   }
 }
