@@ -26,6 +26,11 @@ fn mistake_in(text: Str) -> Text {
   "no mistake"
 }
 
+test "a comment that ends in a lone CR doesn't hide the next line's snow" {
+  expect mistake_in("1.\ntruck 9  // a unit\rsnow 5 at 1 2\n")
+    == "line 2: only LF or CR LF can end a line"
+}
+
 test "mistakes in the map" {
   expect mistake_in(each("", "truck 5")) == "there's no map"
   expect mistake_in("...\n\n..") == "line 3: this row is 2 wide, but the first is 3"
