@@ -1,3 +1,6 @@
+import random
+import ./sketches { random_sketch }
+
 test "a file with every kind of line" {
   file = parse("""
     // Statements may come before the map.
@@ -29,6 +32,33 @@ fn mistake_in(text: Str) -> Text {
 test "a comment that ends in a lone CR doesn't hide the next line's snow" {
   expect mistake_in("1.\ntruck 9  // a unit\rsnow 5 at 1 2\n")
     == "line 2: only LF or CR LF can end a line"
+}
+
+// The same file with comments, blank lines and indentation, and with its lines ended by `endings`.
+fn annotated(file: Str, endings: [Str], seed: u64) -> Text {
+  var rng = random.new(seed), text = ""
+  comments = ["", "\t", "//", " // pyhä", " // 1/2 // 3", "// snow 5 at 1 1", "//.#", " // \\"]
+  for line in file.lines() {
+    for part in List.filled(rng.below(2), "") + [line] {
+      text.add(" ".repeat(rng.below(2)) + part + comments[rng.below(comments.size)])
+      text.add(endings[rng.below(endings.size)])
+    }
+  }
+
+  text
+}
+
+test "comments, blank lines and indentation change nothing" (seed: u64) {
+  plain = random_sketch(seed, 6, 20).file()
+  expect parse(annotated(plain, ["\n", "\r\n"], seed)) == parse(plain)
+}
+
+// These are all of Unicode's other line breaks.
+test "however its lines end, a file is read in full or refused" (seed: u64) {
+  plain = random_sketch(seed, 3, 20).file()
+  odd = each("\r", "\u{b}", "\u{c}", "\u{85}", "\u{2028}", "\u{2029}")
+  file = parse(annotated(plain, ["\n", "\n", "\r\n", odd], seed)) catch _ { return }
+  expect file == parse(plain)
 }
 
 test "mistakes in the map" {
