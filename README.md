@@ -79,7 +79,7 @@ The exit code is 1 for a mistake in the yard file, 2 for a wrong option or a fil
 
 Pushing one unit one square up, down, left or right costs 1. At a price no lower than the longest push, the truck only takes snow that has nowhere else to go. At a lower price, it also takes snow wherever that makes the plan cheaper.
 
-Rows and columns count from 1, at the top left. Numbers are whole, from 0 to 1000000000. `//` begins a comment.
+Rows and columns count from 1, at the top left. Numbers are whole, from 0 to 1000000000. `//` begins a comment. Lines end with LF or CR LF, and a file with any other line break inside a line is refused.
 
 A yard of 200 by 200 squares with 26 piles takes about 2 seconds. One of 500 by 500 takes about 12 seconds and 750 MB.
 

@@ -11,10 +11,20 @@ type Line { number: Int, text: Str }
 
 fn Line.mistake(self, message: Str) -> Mistake { Mistake { message: "line {@number}: {message}" } }
 
+// An editor may start a new line at any of these, but `lines` doesn't, so a comment would run on
+// and hide that line.
+fn is_other_line_break(symbol: Char) -> Bool {
+  symbol is '\r' | '\u{b}' | '\u{c}' | '\u{85}' | '\u{2028}' | '\u{2029}'
+}
+
 pub fn parse(text: Str) -> YardFile {
   var rows = List<Line>(), statements = List<Line>()
   for index, whole in text.trim_prefix("\u{feff}").lines() {
     line = Line { number: index + 1, text: whole.cut_text("//").0.trim() }
+    if whole.trim().chars.any(is_other_line_break) {
+      fail line.mistake("only LF or CR LF can end a line")
+    }
+
     first = line.text.get(0) else continue
     if first.is_letter() { statements.push(line) } else { rows.push(line) }
   }

@@ -22,6 +22,7 @@ test "a file with every kind of line" {
 
 test "a file that was saved on Windows" {
   expect parse("\u{feff}12\r\n34\r\ntruck 5\r\n").yard.snow == [1, 2, 3, 4]
+  expect parse("12 // converted twice\r\r\ntruck 5\r\r\n").yard.snow == [1, 2]
 }
 
 fn mistake_in(text: Str) -> Text {
