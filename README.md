@@ -96,11 +96,11 @@ The C module and the flow solver aren't proved, so their answers are checked, an
 - Each patch has its own distance to each pile, which is the length of a shortest way around the obstacles. A pile counts as out of reach only if there's no way to it. Right distances always pass this check.
 - In both plans, every patch's snow is piled or hauled, in whole units, and the totals add up to all the snow.
 - In both plans, no pile gets more than it has room for, and every push has a way around the obstacles, of the length that it's charged for.
+- The old plan follows the nearest-pile rule: in reading order, no patch passes over a pile that has room, for a farther one or for the truck.
 - The new plan costs no more than the old one, or than any other plan that keeps these rules.
 - The new plan hauls nothing that a pile with room left would take for the same cost or less.
 
 ## What's only tested
-- That the C module's and the solver's answers pass those checks, so that there is a report. The distances are also compared with a plain search, on random yards of up to 30 by 30.
-- That the old plan follows the nearest-pile rule, against a plain version.
+- That the C module's and the solver's answers pass those checks, so that there is a report. The distances are also compared with a plain search, on random yards of up to 30 by 30, and the old plan with a plain version of its rule.
 - That the new plan hauls the least among equally cheap plans.
 - Reading the yard file and printing the report. Random yards are written out as files, and their reports are read back to see that the map, the list, the totals and the costs all describe one valid plan for that file. On a yard of 200 by 200, the map and the list are added up and compared with the totals.

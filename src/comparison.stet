@@ -3,7 +3,7 @@ import ./bound
 import ./flow
 import ./plans { Job, Plan }
 import ./survey
-import ./terms { cost, is_valid, wastes_the_truck }
+import ./terms { cost, is_valid, sends_to_nearest, wastes_the_truck }
 
 pub type Comparison {
   pub readonly job: Job,
@@ -12,6 +12,8 @@ pub type Comparison {
 }
   // Both plans account for all the snow, and overfill no pile.
   claim is_valid(@job, @old_plan) and is_valid(@job, @new_plan)
+  // The saving is measured against the nearest-pile rule, and no other plan.
+  claim sends_to_nearest(@job, @old_plan)
   // The new plan never costs more than the old one, or than any other.
   claim cost(@job, @new_plan) <= cost(@job, @old_plan)
   claim every other: Plan {
@@ -30,6 +32,7 @@ pub fn Comparison.new(take job: Job) -> Comparison {
 
 fn checked(take job: Job, take old_plan: Plan, take new_plan: Plan) -> Comparison {
   if not old_plan.is_valid(job) { panic("the old plan breaks the rules") }
+  if not old_plan.sends_to_nearest(job) { panic("the old plan passes over a pile with room") }
   if not new_plan.is_valid(job) { panic("the new plan breaks the rules") }
   if new_plan.cost(job) > bound.least_cost(job, new_plan) {
     panic("the new plan isn't the cheapest")

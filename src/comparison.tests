@@ -28,6 +28,7 @@ test "a plan that overfills, loses snow or isn't the cheapest stops the program"
     (best, plan_of([[5, 0]])),
     (best, plan_of([[4, 0]])),
     (plan_of([[0, 5]]), plan_of([[3, 2]])),
+    (best, plan_of([[3, 2]])),
   )
 
   sim.allow_panics(1)
@@ -41,4 +42,14 @@ test "a cheapest plan that gives a tie to the truck stops the program" {
 
   sim.allow_panics(1)
   expect tasks.isolated(() => checked(job, piled, plan_of([[4, 1]]))) fails tasks.StopReport { .. }
+}
+
+test "a valid old plan that isn't the nearest-pile rule's stops the program" {
+  job = job_of([(5, [1, 300])], [4, 9], 999)
+  best = plan_of([[4, 1, 0]])
+  expect checked(job, best, best).old_plan == best
+
+  sim.allow_panics(1)
+  old_plan = plan_of([each([4, 0, 1], [3, 2, 0])])
+  expect tasks.isolated(() => checked(job, old_plan, best)) fails tasks.StopReport { .. }
 }

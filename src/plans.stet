@@ -75,6 +75,34 @@ pub fn Plan.wastes_the_truck(self, job: Job) -> Bool {
   false
 }
 
+pub fn Plan.sends_to_nearest(self, job: Job) -> Bool {
+  require @splits.size == job.patches.size
+  claim result == terms.sends_to_nearest(job, self)
+
+  for pile, room in job.room {
+    var filled = 0
+    for at, split in @splits {
+      filled += split.piled[pile]
+      if filled < room and split.passes_over(job.patches[at], pile) { return false }
+    }
+  }
+
+  true
+}
+
+fn Split.passes_over(self, patch: Patch, pile: Size) -> Bool {
+  claim result == terms.passes_over(patch, self, pile)
+
+  push = patch.distances[pile] else return false
+  for other, units in @piled {
+    if units == 0 { continue }
+    steps = patch.distances[other] else panic("a valid plan only uses piles within reach")
+    if (steps, other) > (push, pile) { return true }
+  }
+
+  @hauled > 0
+}
+
 pub fn Plan.cost(self, job: Job) -> i128 {
   require @splits.size == job.patches.size
   claim result == terms.cost(job, self)

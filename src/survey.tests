@@ -95,6 +95,11 @@ test "the old plan matches sending one unit at a time" (seed: u64) {
   expect nearest_plan(job).is_valid(job)
 }
 
+test "the old plan passes its check, however long the pushes" (job: Job) {
+  plan = nearest_plan(job)
+  expect plan.is_valid(job) and plan.sends_to_nearest(job)
+}
+
 test "an impossible answer from C stops the program" {
   sim.allow_panics(1)
   OldModule.send_nearest.answer_next([each(-1, 6)])

@@ -58,6 +58,27 @@ pub spec fn wastes_the_truck(job: Job, plan: Plan) -> Bool {
   }
 }
 
+// The old rule: once a patch has had its turn, no pile that it passed over has any room left.
+pub spec fn sends_to_nearest(job: Job, plan: Plan) -> Bool {
+  plan.splits.size == job.patches.size and every pile, room in job.room {
+    every at, patch in job.patches {
+      if passes_over(patch, plan.splits[at], pile) {
+        plan.splits[..at + 1].sum(split => sent(split, pile)) >= room
+      }
+    }
+  }
+}
+
+// The pile is in reach, but some snow is hauled, or goes to one that's farther, or as far and
+// later.
+pub spec fn passes_over(patch: Patch, split: Split, pile: Int) -> Bool {
+  0 <= pile < patch.distances.size
+    and patch.distances[pile] is some(push)
+    and (split.hauled > 0 or any other, units in split.piled {
+      units > 0 and (steps(patch, other) > push or (steps(patch, other) == push and other > pile))
+    })
+}
+
 pub spec fn load(plan: Plan, pile: Int) -> Int { plan.splits.sum(split => sent(split, pile)) }
 
 pub spec fn hauled(plan: Plan) -> Int { plan.splits.sum(split => Int(split.hauled)) }
