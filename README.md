@@ -88,7 +88,7 @@ The proofs start from the yard and the price as they were read, and stop at the 
 
 - No pile sits on an exit, a drain or an obstacle, no two piles share a letter or a square, and no snow lies on an obstacle.
 - Snow or a pile that's added to a yard lands on the square that it was given, and changes nothing else. It's refused only if it breaks one of those rules or the limit on a square's snow.
-- The planners are given each square's own snow, each pile's remaining capacity and the truck's price. The plan that's handed over to be drawn is the new one, for that yard.
+- The plans are checked against each square's own snow, each pile's remaining capacity and the truck's price, as they were read. The plan that's handed over to be drawn is the new one, for that yard, and the totals are given that yard's piles.
 
 ## What's checked on every run
 The C module and the flow solver aren't proved, so their answers are checked, and the program panics sooner than print a report from one that fails. It's proved that answers which pass keep these rules:

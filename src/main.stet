@@ -27,6 +27,9 @@ fn report(file: YardFile) -> Text {
     courtyard == file.yard and last Comparison.new returned both and plan == both.new_plan
   }
 
+  // The totals go beside the letters and the room of their own piles.
+  claim before totals.units_table(piles, _) { piles == file.yard.piles }
+
   both = Comparison(survey.measure(file.yard, file.truck_price))
   [
     yard_map.draw(file.yard, both.new_plan),
@@ -36,6 +39,10 @@ fn report(file: YardFile) -> Text {
 }
 
 fn main() -> u8 {
+  // The report is for the file as it was read, and it's printed unchanged.
+  claim before report(file) { last yard_file.parse returned parsed and file == parsed }
+  claim before io.write_stdout(output) { last report returned text and output == text.bytes }
+
   options = cli.read<Options>("snow") catch e { return cli.report(e) }
   bytes = io.reader_or_stdin(options.yard?.path()).read_all() catch e {
     return io.report(2, "snow: {e}")
