@@ -106,3 +106,13 @@ test "a damaged file is refused, or has its piles on paving" (position: u8, symb
   file = parse(symbols.map(c => "{c}").join("")) catch _ { return }
   expect file.yard.piles.all(pile => file.yard.ground[pile.square] is :paving)
 }
+
+test "a large yard with a snow line for every square loses none of them" {
+  depths = List.filled_by(300 * 300, square => Amount(1000 + square))
+  var text = "{".".repeat(300)}\n".repeat(300) + "truck 9\n"
+  for square, units in depths {
+    text.add("snow {units} at {square / 300 + 1} {square % 300 + 1}\n")
+  }
+
+  expect parse(text).yard.snow == depths
+}
