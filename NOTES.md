@@ -4,11 +4,17 @@
 - **Is the truck a last resort by its price, or whatever its price?** By its price, which the yard
   file gives for each unit. If that's at least the longest push, snow is hauled only when every pile
   that it can reach is full. If it's lower, snow is also hauled where that makes the plan cheaper.
+  So yards/february.txt at a price of 10 hauls 93 units where the old rule hauls 12, and leaves room
+  for 81. Filling the piles first would haul less, at a higher cost.
 - **Can snow be pushed past a pile?** Yes. Only obstacles block the way, so a push may cross a
   pile's square, an exit or a drain. A pile may stand next to an exit or a drain.
 - **What does the old module do exactly?** None was supplied, so old/ was written from the spec. It
   pushes in four directions, takes the patches in reading order, gives a tie to the earlier letter,
   and sends what doesn't fit on to the next nearest pile. It never looks at the truck's price.
+- **Should a ragged or interrupted map be refused?** It isn't. Spaces around a row are ignored, so a
+  row that's indented further still starts at column 1. Rows with blank lines or statements between
+  them make one map. Refusing these would catch a slanted yard that's drawn with spaces, or two maps
+  in one file.
 
 ## Rules that must always hold
 1. Every unit of snow is either piled or hauled. None is lost, invented or cut into fractions.
@@ -17,6 +23,7 @@
 4. Snow is never pushed through an obstacle.
 5. The new plan never costs more than the old one, or than any other plan that keeps these rules.
 6. We never pay for a truck when a pile with room would take the snow for the same cost or less.
+7. The old cost, and so the saving, is that of the nearest-pile rule on the same yard.
 
 ## Other rules
 - A file is refused, with the line's number, if it puts a pile on an exit, a drain, an obstacle or

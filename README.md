@@ -67,7 +67,7 @@ Saved           711
 
 The map shows the new plan, and Left is the room that a pile has after it. A patch is listed below the map if it's split, or if it lies on an exit, a drain or a pile's own square.
 
-The exit code is 1 for a mistake in the yard file, 2 for a wrong option or a file that can't be read, 3 if output was lost, and 101 if one of the checks below fails.
+The exit code is 1 for a mistake in the yard file, 2 for a wrong option, a file that can't be read or a missing main.foreign, 3 if output was lost, and 101 if one of the checks below fails or the C module runs out of memory.
 
 ## The yard file
 | Line | Meaning |
@@ -81,7 +81,7 @@ Pushing one unit one square up, down, left or right costs 1. At a price no lower
 
 Rows and columns count from 1, at the top left. Numbers are whole, from 0 to 1000000000. `//` begins a comment. Lines end with LF or CR LF, and a file with any other line break inside a line is refused.
 
-A yard of 200 by 200 squares with 26 piles takes about 2 seconds. One of 500 by 500 takes about 12 seconds and 750 MB.
+A yard of 200 by 200 squares with 26 piles takes about 2 seconds. One of 500 by 500 takes about 10 seconds and 900 MB if every square has snow, and one of 1000 by 1000 about 35 seconds and 3.5 GB.
 
 ## What's proved
 The proofs start from the yard and the price as they were read, and stop at the plans that are handed over for printing. Reading the file and printing the report are only tested.
@@ -103,4 +103,4 @@ The C module and the flow solver aren't proved, so their answers are checked, an
 ## What's only tested
 - That the C module's and the solver's answers pass those checks, so that there is a report. The distances are also compared with a plain search, on random yards of up to 30 by 30, and the old plan with a plain version of its rule.
 - That the new plan hauls the least among equally cheap plans.
-- Reading the yard file and printing the report. Random yards are written out as files, and their reports are read back to see that the map, the list, the totals and the costs all describe one valid plan for that file. On a yard of 200 by 200, the map and the list are added up and compared with the totals.
+- Reading the yard file and printing the report. Comments, blank lines and line endings are varied at random, to see that they change nothing. Random yards are written out as files, and their reports are read back to see that the map, the list, the totals and the costs all describe one valid plan for that file. On a yard of 200 by 200, the map and the list are added up and compared with the totals.
