@@ -89,6 +89,30 @@ test "a pile on a drain is refused, and no plan is printed" with scenarios {
   })
 }
 
+test "a map in pieces is refused at the first row after the gap" with scenarios {
+  two_yards = """
+    // front yard
+    3333
+    3333
+
+    // back yard, behind the building
+    1111
+    111.
+    pile A at 4 4 room 40
+    truck 40
+
+    """
+  (input, line) = each(
+    (two_yards, 6),
+    (".33\npile A at 1 1 room 5\n  11.\ntruck 40\n", 3),
+    ("truck 40\n.33\n// ###\n11.\npile A at 1 1 room 5\n", 4),
+  )
+  stderr = "snow: line {line}: the map's rows must follow one another, with no line between\n"
+  with_tool(() => {
+    expect run_command("", input: input) == CommandResult { exit_code: 1, stderr }
+  })
+}
+
 test "a missing file, a wrong option and help" with scenarios {
   with_tool(() => {
     expect run_command("x")
