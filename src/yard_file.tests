@@ -62,6 +62,42 @@ test "however its lines end, a file is read in full or refused" (seed: u64) {
   expect file == parse(plain)
 }
 
+// The same file, with other lines put in anywhere.
+fn scattered(file: Str, seed: u64) -> Text {
+  var rng = random.new(seed), text = ""
+  others = ["", " \t", "\r", "// the back yard", "  //.#", "snow 0 at 1 1"]
+  for line in file.lines() {
+    while rng.below(5) == 0 { text.add("{others[rng.below(others.size)]}\n") }
+    text.add("{line}\n")
+  }
+
+  text
+}
+
+// The line and the column at which an editor shows each of the map's symbols, in reading order.
+fn places_in(file: Str) -> List<(Int, Int)> {
+  var places = List<(Int, Int)>()
+  for index, line in file.lines() {
+    drawn = line.cut('/').0
+    if drawn.bytes.any(symbol => symbol.is_letter()) { continue }
+    for column, symbol in drawn.bytes {
+      if not symbol.is_space() { places.push((index, column)) }
+    }
+  }
+
+  places
+}
+
+test "each square is where its symbol was drawn, or the file is refused" (seed: u64) {
+  text = scattered(random_sketch(seed, 4, 20).file(), seed)
+  file = parse(text) catch _ { return }
+
+  places = places_in(text)
+  (top, left) = places[0]
+  expect List.filled_by(file.yard.ground.size, square => file.yard.position_of(square))
+    == places.map(((line, column)) => (line - top + 1, column - left + 1))
+}
+
 test "mistakes in the map" {
   expect mistake_in(each("", "truck 5")) == "there's no map"
   expect mistake_in("...\n\n..") == "line 3: this row is 2 wide, but the first is 3"
