@@ -11,10 +11,9 @@
 - **What does the old module do exactly?** None was supplied, so old/ was written from the spec. It
   pushes in four directions, takes the patches in reading order, gives a tie to the earlier letter,
   and sends what doesn't fit on to the next nearest pile. It never looks at the truck's price.
-- **Should a ragged or interrupted map be refused?** It isn't. Spaces around a row are ignored, so a
-  row that's indented further still starts at column 1. Rows with blank lines or statements between
-  them make one map. Refusing these would catch a slanted yard that's drawn with spaces, or two maps
-  in one file.
+- **Should a ragged map be refused?** It isn't. Spaces around a row are ignored, so a
+  row that's indented further still starts at column 1. Refusing it would catch a slanted yard
+  that's drawn with spaces.
 
 ## Rules that must always hold
 1. Every unit of snow is either piled or hauled. None is lost, invented or cut into fractions.

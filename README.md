@@ -77,6 +77,8 @@ The exit code is 1 for a mistake in the yard file, 2 for a wrong option, a file 
 | `snow UNITS at ROW COLUMN` | Adds snow to a square, for a deep drift, an exit or a drain. |
 | `truck PRICE` | The cost of hauling one unit from anywhere. This line is required. |
 
+The map's rows stand on consecutive lines. Blank lines, comments and statements may come before and after the map, but not between its rows.
+
 Pushing one unit one square up, down, left or right costs 1. At a price no lower than the longest push, the truck only takes snow that has nowhere else to go. At a lower price, it also takes snow wherever that makes the plan cheaper.
 
 Rows and columns count from 1, at the top left. Numbers are whole, from 0 to 1000000000. `//` begins a comment. Lines end with LF or CR LF, and a file with any other line break inside a line is refused.

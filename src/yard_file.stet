@@ -67,7 +67,7 @@ fn parse_map(rows: [Line]) -> Yard {
   width = first.text.char_count()
 
   var squares = List<(Ground, Amount)>()
-  for row in rows {
+  for index, row in rows {
     for symbol in row.text.chars {
       square =
         parse_square(symbol) else fail row.mistake("'{symbol}' isn't one of . # = @ or a digit")
@@ -76,6 +76,10 @@ fn parse_map(rows: [Line]) -> Yard {
 
     if row.text.char_count() != width {
       fail row.mistake("this row is {row.text.char_count()} wide, but the first is {width}")
+    }
+
+    if row.number != first.number + index {
+      fail row.mistake("the map's rows must follow one another, with no line between")
     }
   }
 

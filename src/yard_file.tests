@@ -36,11 +36,13 @@ test "a comment that ends in a lone CR doesn't hide the next line's snow" {
 }
 
 // The same file with comments, blank lines and indentation, and with its lines ended by `endings`.
+// The map stays in one piece.
 fn annotated(file: Str, endings: [Str], seed: u64) -> Text {
   var rng = random.new(seed), text = ""
   comments = ["", "\t", "//", " // pyhä", " // 1/2 // 3", "// snow 5 at 1 1", "//.#", " // \\"]
-  for line in file.lines() {
-    for part in List.filled(rng.below(2), "") + [line] {
+  for index, line in file.lines() {
+    is_inside_map = index > 0 and not line[0].is_letter()
+    for part in List.filled(if is_inside_map { 0 } else { rng.below(2) }, "") + [line] {
       text.add(" ".repeat(rng.below(2)) + part + comments[rng.below(comments.size)])
       text.add(endings[rng.below(endings.size)])
     }
