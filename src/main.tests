@@ -113,6 +113,18 @@ test "a map in pieces is refused at the first row after the gap" with scenarios 
   })
 }
 
+test "a slanted map is refused at the first row that's indented differently" with scenarios {
+  (input, line) = each(
+    ("9.#\n  ...\npile A at 2 3 room 20\ntruck 40\n", 2),
+    (" 12.\n ...\n\t..3\n\n ..\npile A at 1 3 room 9\ntruck 40\n", 3),
+  )
+  message = "this row isn't indented like the first; draw ground outside the yard with #"
+  with_tool(() => {
+    expect run_command("", input: input)
+      == CommandResult { exit_code: 1, stderr: "snow: line {line}: {message}\n" }
+  })
+}
+
 test "a missing file, a wrong option and help" with scenarios {
   with_tool(() => {
     expect run_command("x")
