@@ -64,26 +64,32 @@ test "however its lines end, a file is read in full or refused" (seed: u64) {
   expect file == parse(plain)
 }
 
-// The same file, with other lines put in anywhere.
+// The same file, with other lines put in anywhere, and some lines indented unlike the rest.
 fn scattered(file: Str, seed: u64) -> Text {
   var rng = random.new(seed), text = ""
   others = ["", " \t", "\r", "// the back yard", "  //.#", "snow 0 at 1 1"]
+  indents = ["", " ", "  ", "\t", " \t", "\t ", "        "]
+  usual = indents[rng.below(indents.size)]
   for line in file.lines() {
     while rng.below(5) == 0 { text.add("{others[rng.below(others.size)]}\n") }
-    text.add("{line}\n")
+    indent = if rng.below(4) == 0 { indents[rng.below(indents.size)] } else { usual }
+    text.add("{indent}{line}\n")
   }
 
   text
 }
 
 // The line and the column at which an editor shows each of the map's symbols, in reading order.
-fn places_in(file: Str) -> List<(Int, Int)> {
+fn places_in(file: Str, tab_width: Int) -> List<(Int, Int)> {
   var places = List<(Int, Int)>()
   for index, line in file.lines() {
     drawn = line.cut('/').0
     if drawn.bytes.any(symbol => symbol.is_letter()) { continue }
-    for column, symbol in drawn.bytes {
+
+    var column = 0
+    for symbol in drawn.bytes {
       if not symbol.is_space() { places.push((index, column)) }
+      column += if symbol == '\t' { tab_width - column % tab_width } else { 1 }
     }
   }
 
@@ -94,7 +100,7 @@ test "each square is where its symbol was drawn, or the file is refused" (seed: 
   text = scattered(random_sketch(seed, 4, 20).file(), seed)
   file = parse(text) catch _ { return }
 
-  places = places_in(text)
+  places = places_in(text, tab_width: each(4, 8))
   (top, left) = places[0]
   expect List.filled_by(file.yard.ground.size, square => file.yard.position_of(square))
     == places.map(((line, column)) => (line - top + 1, column - left + 1))
