@@ -11,9 +11,6 @@
 - **What does the old module do exactly?** None was supplied, so old/ was written from the spec. It
   pushes in four directions, takes the patches in reading order, gives a tie to the earlier letter,
   and sends what doesn't fit on to the next nearest pile. It never looks at the truck's price.
-- **Should a ragged map be refused?** It isn't. Spaces around a row are ignored, so a
-  row that's indented further still starts at column 1. Refusing it would catch a slanted yard
-  that's drawn with spaces.
 
 ## Rules that must always hold
 1. Every unit of snow is either piled or hauled. None is lost, invented or cut into fractions.
@@ -23,6 +20,8 @@
 5. The new plan never costs more than the old one, or than any other plan that keeps these rules.
 6. We never pay for a truck when a pile with room would take the snow for the same cost or less.
 7. The old cost, and so the saving, is that of the nearest-pile rule on the same yard.
+8. A map is read as it's drawn, or refused. Squares are neighbors only if their symbols stand side
+   by side, or one directly above the other, in the file.
 
 ## Other rules
 - A file is refused, with the line's number, if it puts a pile on an exit, a drain, an obstacle or

@@ -79,6 +79,8 @@ The exit code is 1 for a mistake in the yard file, 2 for a wrong option, a file 
 
 The map's rows stand on consecutive lines. Blank lines, comments and statements may come before and after the map, but not between its rows.
 
+Every row has the same indentation as the first, character for character, so a tab never equals spaces. An indented map still starts at column 1. Draw ground outside the yard with `#`. A file that breaks either rule is refused at the first row that does.
+
 Pushing one unit one square up, down, left or right costs 1. At a price no lower than the longest push, the truck only takes snow that has nowhere else to go. At a lower price, it also takes snow wherever that makes the plan cheaper.
 
 Rows and columns count from 1, at the top left. Numbers are whole, from 0 to 1000000000. `//` begins a comment. Lines end with LF or CR LF, and a file with any other line break inside a line is refused.
@@ -105,4 +107,5 @@ The C module and the flow solver aren't proved, so their answers are checked, an
 ## What's only tested
 - That the C module's and the solver's answers pass those checks, so that there is a report. The distances are also compared with a plain search, on random yards of up to 30 by 30, and the old plan with a plain version of its rule.
 - That the new plan hauls the least among equally cheap plans.
-- Reading the yard file and printing the report. Comments, blank lines and line endings are varied at random, to see that they change nothing. Random yards are written out as files, and their reports are read back to see that the map, the list, the totals and the costs all describe one valid plan for that file. On a yard of 200 by 200, the map and the list are added up and compared with the totals.
+- That a map is read as it's drawn, or refused. Random files get uneven indentation and lines between their rows, and in any that's accepted, each square must be where an editor shows its symbol.
+- Reading the yard file and printing the report. Comments, line endings, even indentation and blank lines around the map are varied at random, to see that they change nothing. Random yards are written out as files, and their reports are read back to see that the map, the list, the totals and the costs all describe one valid plan for that file. On a yard of 200 by 200, the map and the list are added up and compared with the totals.

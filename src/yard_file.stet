@@ -6,8 +6,8 @@ pub data YardFile { yard: Yard, truck_price: Amount }
 // What's wrong with a file, in words for the person who wrote it.
 pub data Mistake { message: Text }
 
-// A line without its comment or the spaces around it.
-type Line { number: Int, text: Str }
+// `text` is the line without its comment or the spaces around it.
+type Line { number: Int, indentation: Str, text: Str }
 
 fn Line.mistake(self, message: Str) -> Mistake { Mistake { message: "line {@number}: {message}" } }
 
@@ -20,7 +20,8 @@ fn is_other_line_break(symbol: Char) -> Bool {
 pub fn parse(text: Str) -> YardFile {
   var rows = List<Line>(), statements = List<Line>()
   for index, whole in text.trim_prefix("\u{feff}").lines() {
-    line = Line { number: index + 1, text: whole.cut_text("//").0.trim() }
+    indentation = whole[..whole.size - whole.trim_start().size]
+    line = Line { number: index + 1, indentation, text: whole.cut_text("//").0.trim() }
     if whole.trim().chars.any(is_other_line_break) {
       fail line.mistake("only LF or CR LF can end a line")
     }
@@ -80,6 +81,12 @@ fn parse_map(rows: [Line]) -> Yard {
 
     if row.number != first.number + index {
       fail row.mistake("the map's rows must follow one another, with no line between")
+    }
+
+    if row.indentation != first.indentation {
+      fail row.mistake(
+        "this row isn't indented like the first; draw ground outside the yard with #"
+      )
     }
   }
 

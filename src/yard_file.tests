@@ -35,15 +35,27 @@ test "a comment that ends in a lone CR doesn't hide the next line's snow" {
     == "line 2: only LF or CR LF can end a line"
 }
 
+fn random_indent(edit rng: random.Rng) -> Text {
+  indents = ["", " ", "  ", "\t", " \t", "\t ", "        "]
+  indents[rng.below(indents.size)]
+}
+
+// `line` has no comment.
+fn is_row(line: Str) -> Bool {
+  not line.is_blank() and not line.bytes.any(c => c.is_letter())
+}
+
 // The same file with comments, blank lines and indentation, and with its lines ended by `endings`.
-// The map stays in one piece.
+// The map stays in one piece, and its rows are indented alike.
 fn annotated(file: Str, endings: [Str], seed: u64) -> Text {
   var rng = random.new(seed), text = ""
   comments = ["", "\t", "//", " // pyhä", " // 1/2 // 3", "// snow 5 at 1 1", "//.#", " // \\"]
+  map_indent = random_indent(edit rng)
   for index, line in file.lines() {
-    is_inside_map = index > 0 and not line[0].is_letter()
+    is_inside_map = index > 0 and is_row(line)
     for part in List.filled(if is_inside_map { 0 } else { rng.below(2) }, "") + [line] {
-      text.add(" ".repeat(rng.below(2)) + part + comments[rng.below(comments.size)])
+      indent = if is_row(part) { map_indent } else { random_indent(edit rng) }
+      text.add(indent + part + comments[rng.below(comments.size)])
       text.add(endings[rng.below(endings.size)])
     }
   }
@@ -68,11 +80,10 @@ test "however its lines end, a file is read in full or refused" (seed: u64) {
 fn scattered(file: Str, seed: u64) -> Text {
   var rng = random.new(seed), text = ""
   others = ["", " \t", "\r", "// the back yard", "  //.#", "snow 0 at 1 1"]
-  indents = ["", " ", "  ", "\t", " \t", "\t ", "        "]
-  usual = indents[rng.below(indents.size)]
+  usual = random_indent(edit rng)
   for line in file.lines() {
     while rng.below(5) == 0 { text.add("{others[rng.below(others.size)]}\n") }
-    indent = if rng.below(4) == 0 { indents[rng.below(indents.size)] } else { usual }
+    indent = if rng.below(4) == 0 { random_indent(edit rng) } else { usual }
     text.add("{indent}{line}\n")
   }
 
@@ -84,7 +95,7 @@ fn places_in(file: Str, tab_width: Int) -> List<(Int, Int)> {
   var places = List<(Int, Int)>()
   for index, line in file.lines() {
     drawn = line.cut('/').0
-    if drawn.bytes.any(symbol => symbol.is_letter()) { continue }
+    if not is_row(drawn) { continue }
 
     var column = 0
     for symbol in drawn.bytes {
