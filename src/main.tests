@@ -1,5 +1,5 @@
 // These tests run the real main, and the real C module, on a simulated machine.
-import server/scenarios { CommandResult, run_command }
+import server/scenarios { CommandResult, run_command, write_file }
 import ./read_back { expect_true_report }
 import ./sketches { Sketch, random_sketch, sketch_of_size }
 
@@ -122,6 +122,63 @@ test "a slanted map is refused at the first row that's indented differently" wit
   with_tool(() => {
     expect run_command("", input: input)
       == CommandResult { exit_code: 1, stderr: "snow: line {line}: {message}\n" }
+  })
+}
+
+test "a slanted yard that's drawn with # keeps its snow from the pile" with scenarios {
+  text = "9.###\n##...\npile A at 2 3 room 20\ntruck 40\n"
+  stdout = """
+       1       5
+    1  ^ . # # #
+    2  # # A . .
+
+    A pile   a to pile A   ^ hauled   + split   # obstacle   = exit   @ drain
+
+    Units     Room  Old  New  Left
+    Pile A      20    0    0    20
+    Hauled            9    9
+    All snow          9    9
+
+    Cost     Old  New
+    Pushing    0    0
+    Hauling  360  360
+    Total    360  360
+    Saved           0
+
+    """
+  with_tool(() => {
+    write_file("yard.txt", text)
+    expect run_command("yard.txt") == CommandResult { stdout }
+  })
+}
+
+test "an evenly indented map starts at column 1" with scenarios {
+  text = "\u{feff}  5#.  // by the door\r\n  ...   \r\n"
+    + "\r\n// the piles\r\n\tpile A at 1 3 room 3\r\n truck 10\r\n"
+  stdout = """
+       1
+    1  + # A
+    2  . . .
+
+    A pile   a to pile A   ^ hauled   + split   # obstacle   = exit   @ drain
+
+    Row 1, column 1: 3 to A, 2 hauled
+
+    Units     Room  Old  New  Left
+    Pile A       3    3    3     0
+    Hauled            2    2
+    All snow          5    5
+
+    Cost     Old  New
+    Pushing   12   12
+    Hauling   20   20
+    Total     32   32
+    Saved           0
+
+    """
+  with_tool(() => {
+    write_file("yard.txt", text)
+    expect run_command("yard.txt") == CommandResult { stdout }
   })
 }
 

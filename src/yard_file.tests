@@ -120,8 +120,51 @@ test "each square is where its symbol was drawn, or the file is refused" (seed: 
 test "mistakes in the map" {
   expect mistake_in(each("", "truck 5")) == "there's no map"
   expect mistake_in("...\n\n..") == "line 3: this row is 2 wide, but the first is 3"
+  expect mistake_in("12.\n\n  ..\ntruck 40\n") == "line 3: this row is 2 wide, but the first is 3"
   expect mistake_in(".ä.") == "line 1: 'ä' isn't one of . # = @ or a digit"
   expect mistake_in("...\nA..") == "line 2: expected truck, pile, snow or a row of the map"
+}
+
+data Faults { symbol: Bool, width: Bool, gap: Bool, indent: Bool }
+
+test "the earliest faulty row is reported: its symbol, width, gap, then indent" (rows: [Faults?]) {
+  var lines: List<Text> = ["pile with a mistake", " .."], messages = List<Text>()
+  for row in rows {
+    faults = row else Faults { symbol: false, width: false, gap: false, indent: false }
+    if faults.gap { lines.push("") }
+
+    var drawn = if faults.indent { "\t." } else { " ." }
+    drawn.add(if faults.symbol { "?" } else { "." })
+    if faults.width { drawn.add(".") }
+    lines.push(drawn)
+
+    for (is_present, message) in [
+      (faults.symbol, "'?' isn't one of . # = @ or a digit"),
+      (faults.width, "this row is 3 wide, but the first is 2"),
+      (faults.gap, "the map's rows must follow one another, with no line between"),
+      (
+        faults.indent,
+        "this row isn't indented like the first; draw ground outside the yard with #",
+      ),
+    ] {
+      if is_present { messages.push("line {lines.size}: {message}") }
+    }
+  }
+
+  messages.push("line 1: expected pile LETTER at ROW COLUMN room UNITS")
+  expect mistake_in(lines.join("\n")) == messages[0]
+}
+
+test "a forbidden line break is reported before an earlier gap or slant" {
+  map = each("..\n\n..", "..\n..\n ..")
+  expect mistake_in("{map}\ntruck\r9") == "line 4: only LF or CR LF can end a line"
+}
+
+test "indentation must match character for character" {
+  indents = ["", " ", "\t", " \t", "\t ", "        ", "\r", "\u{c}"]
+  (first, second) = (each(indents), each(indents))
+  mistake = mistake_in("{each("", "\u{feff}")}{first}12\n{second}34\ntruck 9")
+  expect mistake.starts_with(if first == second { "no mistake" } else { "line 2: this row isn't" })
 }
 
 test "mistakes in the truck's price" {
