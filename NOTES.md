@@ -1,16 +1,7 @@
 # Notes
 
 ## Open questions
-- **Is the truck a last resort by its price, or whatever its price?** By its price, which the yard
-  file gives for each unit. If that's at least the longest push, snow is hauled only when every pile
-  that it can reach is full. If it's lower, snow is also hauled where that makes the plan cheaper.
-  So yards/february.txt at a price of 10 hauls 93 units where the old rule hauls 12, and leaves room
-  for 81. Filling the piles first would haul less, at a higher cost.
-- **Can snow be pushed past a pile?** Yes. Only obstacles block the way, so a push may cross a
-  pile's square, an exit or a drain. A pile may stand next to an exit or a drain.
-- **What does the old module do exactly?** None was supplied, so old/ was written from the spec. It
-  pushes in four directions, takes the patches in reading order, gives a tie to the earlier letter,
-  and sends what doesn't fit on to the next nearest pile. It never looks at the truck's price.
+None.
 
 ## Rules that must always hold
 1. Every unit of snow is either piled or hauled. None is lost, invented or cut into fractions.
@@ -26,6 +17,24 @@
 ## Other rules
 - A file is refused, with the line's number, if it puts a pile on an exit, a drain, an obstacle or
   another pile, uses a letter twice, puts snow on an obstacle or prices the truck twice.
+- A pile may stand next to an exit or a drain.
 - A square holds at most 1000000000 units in all, since the flow solver counts in 32 bits.
 - Snow that's walled off from every pile is hauled at the usual price.
 - Among equally cheap plans, the new plan is one that hauls the least.
+- Only one mistake is reported. A forbidden line break comes first, then the map's earliest faulty
+  row, then the statements. Within a row, the order is a wrong symbol, a wrong width, a gap before
+  it, and its indentation.
+- A line that begins with a letter is a statement, so between two rows it's a gap, even if it was
+  meant as a row.
+- A byte order mark isn't indentation. A stray CR or form feed before a row is, and at the end of a
+  line it's ignored.
+
+### Settled by the owner
+- The truck is a last resort by its price. Where hauling is cheaper, the plan hauls, even if a pile
+  has room.
+- The old module, as written in old/, is the rule that the saving is measured against. It pushes in
+  four directions, takes the patches in reading order, gives a tie to the earlier letter, and sends
+  what doesn't fit on to the next nearest pile. It never looks at the truck's price.
+- A push may cross a pile's square, an exit or a drain.
+- The limits of 26 piles and 1000000000 units a square are enough, and so are the time and memory
+  that README.md gives.
