@@ -77,9 +77,10 @@ The exit code is 1 for a mistake in the yard file, 2 for a wrong option, a file 
 | `snow UNITS at ROW COLUMN` | Adds snow to a square, for a deep drift, an exit or a drain. |
 | `truck PRICE` | The cost of hauling one unit from anywhere. This line is required. |
 
-The map's rows stand on consecutive lines. Blank lines, comments and statements may come before and after the map, but not between its rows.
+A map is read as it's drawn, so a file is refused at the first row that breaks one of these rules:
 
-Every row has the same indentation as the first, character for character, so a tab never equals spaces. An indented map still starts at column 1. Draw ground outside the yard with `#`. A file that breaks either rule is refused at the first row that does.
+- The rows stand on consecutive lines. Blank lines, comments and statements may come before and after the map, but not between its rows.
+- Every row has the same indentation as the first, character for character, so a tab never equals spaces. An indented map still starts at column 1, and a row may end in spaces or a comment. Draw ground outside the yard with `#`.
 
 Pushing one unit one square up, down, left or right costs 1. At a price no lower than the longest push, the truck only takes snow that has nowhere else to go. At a lower price, it also takes snow wherever that makes the plan cheaper.
 
@@ -108,4 +109,4 @@ The C module and the flow solver aren't proved, so their answers are checked, an
 - That the C module's and the solver's answers pass those checks, so that there is a report. The distances are also compared with a plain search, on random yards of up to 30 by 30, and the old plan with a plain version of its rule.
 - That the new plan hauls the least among equally cheap plans.
 - That a map is read as it's drawn, or refused. Random files get uneven indentation and lines between their rows, and in any that's accepted, each square must be where an editor shows its symbol.
-- Reading the yard file and printing the report. Comments, line endings, even indentation and blank lines around the map are varied at random, to see that they change nothing. Random yards are written out as files, and their reports are read back to see that the map, the list, the totals and the costs all describe one valid plan for that file. On a yard of 200 by 200, the map and the list are added up and compared with the totals.
+- Reading the yard file and printing the report. Comments, line endings, the whole map's indentation and blank lines around it are varied at random, to see that they change nothing. Random yards are written out as files, and their reports are read back to see that the map, the list, the totals and the costs all describe one valid plan for that file. On a yard of 200 by 200, the map and the list are added up and compared with the totals.
