@@ -4,26 +4,38 @@
 None.
 
 ## Rules that must always hold
-1. Every unit of snow is either piled or hauled. None is lost, invented or cut into fractions.
-2. No pile gets more snow than it has room for.
+1. Every unit of snow is either piled or hauled, before the next thaw or fall. None is lost, invented
+   or cut into fractions.
+2. At no time does a pile get more snow than it then has room for.
 3. No pile sits on an exit or a drain.
 4. Snow is never pushed through an obstacle.
-5. The new plan never costs more than the old one, or than any other plan that keeps these rules.
-6. We never pay for a truck when a pile with room would take the snow for the same cost or less.
-7. The old cost, and so the saving, is that of the nearest-pile rule on the same yard.
+5. Over the whole winter, the new plan never costs more than the old one, or than any other plan that
+   keeps these rules. A single fall may cost more.
+6. We never pay for a truck when a pile would take the snow for the same cost or less, without
+   overfilling then or later.
+7. The old cost, and so the saving, is that of the nearest-pile rule on the same yard, applied to
+   each fall in turn, with its own piles and the same thaws.
 8. A map is read as it's drawn, or refused. Squares are neighbors only if their symbols stand side
    by side, or one directly above the other, in the file.
+9. Only snow that's in a pile can melt, and unused thaw isn't carried forward. Piled snow never
+   moves.
+10. A file without a `fall` line gets exactly the report that it got before there were winters, even
+    where several plans are equally good.
 
 ## Other rules
 - A file is refused, with the line's number, if it puts a pile on an exit, a drain, an obstacle or
-  another pile, uses a letter twice, puts snow on an obstacle or prices the truck twice.
+  another pile, uses a letter twice, puts snow on an obstacle or prices the truck twice for one
+  fall.
 - A pile may stand next to an exit or a drain.
-- A square holds at most 1000000000 units in all, since the flow solver counts in 32 bits.
+- A square holds at most 1000000000 units in each fall, since the flow solver counts in 32 bits.
 - Snow that's walled off from every pile is hauled at the usual price.
 - Among equally cheap plans, the new plan is one that hauls the least.
 - Only one mistake is reported. A forbidden line break comes first, then the map's earliest faulty
   row, then the statements. Within a row, the order is a wrong symbol, a wrong width, a gap before
-  it, and its indentation.
+  it, and its indentation. Within a statement, it's a wrong form, then a line that can't stand there
+  (a late pile, a second price or a 201st fall), then its values. A missing price for today is last.
+- A `snow` line may put a fall's snow on a pile's own square, as it may today's.
+- `fall 0` counts as a fall, and gets its section. Today isn't one of the 200.
 - A line that begins with a letter is a statement, so between two rows it's a gap, even if it was
   meant as a row.
 - A byte order mark isn't indentation. A stray CR or form feed before a row is, and at the end of a
