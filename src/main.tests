@@ -182,6 +182,33 @@ test "an evenly indented map starts at column 1" with scenarios {
   })
 }
 
+test "without a fall, what a pile holds doesn't show in the report" with scenarios {
+  input = ".3\npile A at 1 1 room 2 holds 50\ntruck 7\n"
+  stdout = """
+       1
+    1  A +
+
+    A pile   a to pile A   ^ hauled   + split   # obstacle   = exit   @ drain
+
+    Row 1, column 2: 2 to A, 1 hauled
+
+    Units     Room  Old  New  Left
+    Pile A       2    2    2     0
+    Hauled            1    1
+    All snow          3    3
+
+    Cost     Old  New
+    Pushing    2    2
+    Hauling    7    7
+    Total      9    9
+    Saved           0
+
+    """
+  with_tool(() => {
+    expect run_command("", input: input) == CommandResult { stdout }
+  })
+}
+
 test "a missing file, a wrong option and help" with scenarios {
   with_tool(() => {
     expect run_command("x")

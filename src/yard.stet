@@ -13,8 +13,9 @@ pub table Ground | symbol: Char | description: Str {
   drain          | '@'          | "a drain"
 }
 
-// `room` is the pile's remaining capacity.
-pub data Pile { letter: Char, square: Size, room: Amount }
+// `room` is the pile's remaining capacity, and `holds` is the snow that's already in it.
+pub data Pile { letter: Char, square: Size, room: Amount, holds: Amount = 0 }
+  where room + holds <= max_amount
 
 pub type Refusal =
   | pile_on(Ground)

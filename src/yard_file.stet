@@ -39,13 +39,10 @@ pub fn parse(text: Str) -> YardFile {
         price = line.amount(amount)
       }
       ["pile", letter, "at", row, column, "room", room] => {
-        pile = Pile {
-          letter: line.letter(letter),
-          square: line.square(courtyard, row, column),
-          room: line.amount(room),
-        }
-
-        courtyard.add_pile(pile) catch refusal { fail line.mistake(refusal.message()) }
+        line.add_pile(edit courtyard, letter, row, column, room, holds: "0")
+      }
+      ["pile", letter, "at", row, column, "room", room, "holds", holds] => {
+        line.add_pile(edit courtyard, letter, row, column, room, holds)
       }
       ["snow", amount, "at", row, column] => {
         units = line.amount(amount)
@@ -104,6 +101,26 @@ fn parse_map(rows: [Line]) -> Yard {
 fn parse_square(symbol: Char) -> (Ground, Amount)? {
   if symbol.to_digit(10) is some(units) { return (:paving, units) }
   (try Ground.all.first_where(ground => ground.symbol == symbol), 0)
+}
+
+fn Line.add_pile(
+  self,
+  edit courtyard: Yard,
+  letter: Str,
+  row: Str,
+  column: Str,
+  room: Str,
+  holds: Str,
+) {
+  name = @letter(letter)
+  square = @square(courtyard, row, column)
+  (free, held) = (@amount(room), @amount(holds))
+  if free + held > max_amount {
+    fail @mistake("room and holds add up to more than {max_amount}")
+  }
+
+  pile = Pile { letter: name, square, room: free, holds: held }
+  courtyard.add_pile(pile) catch refusal { fail @mistake(refusal.message()) }
 }
 
 fn Line.amount(self, word: Str) -> Amount {

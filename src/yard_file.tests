@@ -20,6 +20,12 @@ test "a file with every kind of line" {
     == [Pile { letter: 'A', square: 5, room: 0 }, Pile { letter: 'B', square: 0, room: 40 }]
 }
 
+test "a pile may already hold snow, up to the limit with its room" {
+  file = parse(".3\npile A at 1 1 room 1 holds 999999999\ntruck 7")
+  expect file.yard.piles == [Pile { letter: 'A', square: 0, room: 1, holds: 999_999_999 }]
+  expect file.yard.snow == [0, 3]
+}
+
 test "a file that was saved on Windows" {
   expect parse("\u{feff}12\r\n34\r\ntruck 5\r\n").yard.snow == [1, 2, 3, 4]
   expect parse("12 // converted twice\r\r\ntruck 5\r\r\n").yard.snow == [1, 2]
@@ -188,6 +194,9 @@ test "mistakes in piles and snow" {
     ("pile b at 1 2 room 5", "expected a letter from A to Z, not b"),
     ("pile BB at 1 2 room 5", "expected a letter from A to Z, not BB"),
     ("pile B 1 2 5", "expected pile LETTER at ROW COLUMN room UNITS"),
+    ("pile B at 1 2 room 5 holds", "expected pile LETTER at ROW COLUMN room UNITS"),
+    ("pile B at 1 2 room 5 holds -1", "expected a whole number from 0 to 1000000000, not -1"),
+    ("pile B at 1 2 room 1 holds 1000000000", "room and holds add up to more than 1000000000"),
     ("snow 5 at 1 5", "snow can't lie on an obstacle"),
     ("snow 1000000000 at 1 2", "a square can't hold more than 1000000000 units"),
     ("snow 5 at 1 0", "row 1, column 0 is off the map"),
