@@ -2,7 +2,7 @@
 // terms, which call none of the code that they judge.
 import ./plans { Job, Patch, Plan, Split }
 import ./routes { Route, is_cut_off, is_shortest }
-import ./yard { Amount, Yard }
+import ./yard { Amount, Pile, Yard }
 
 // The job has the yard's piles, and a patch for each square that has snow, in reading order.
 pub spec fn is_job_for(courtyard: Yard, truck_price: Int, job: Job) -> Bool {
@@ -40,6 +40,26 @@ pub spec fn is_valid(job: Job, plan: Plan) -> Bool {
   plan.splits.size == job.patches.size
     and every at, split in plan.splits { clears(job.patches[at], split) }
     and every pile, room in job.room { load(plan, pile) <= room }
+}
+
+// The snow in a pile before a fall's thaw. `loads` has the units that it gets from each fall.
+pub spec fn held(pile: Pile, thaws: [Amount], loads: [Int], fall: Int) -> Int {
+  if fall <= 0 { return pile.holds }
+  after_thaw(held(pile, thaws, loads, fall - 1), thaws, fall - 1) + (loads.get(fall - 1) else 0)
+}
+
+// A pile loses the thaw's units, or all that it holds if that's less.
+pub spec fn after_thaw(snow: Int, thaws: [Amount], fall: Int) -> Int {
+  snow - min(snow, thaws.get(fall) else 0)
+}
+
+pub spec fn room_at(pile: Pile, thaws: [Amount], loads: [Int], fall: Int) -> Int {
+  pile.room + pile.holds - after_thaw(held(pile, thaws, loads, fall), thaws, fall)
+}
+
+// At no time does the pile get more than it then has room for.
+pub spec fn fits(pile: Pile, thaws: [Amount], loads: [Int]) -> Bool {
+  every fall, units in loads { units <= room_at(pile, thaws, loads, fall) }
 }
 
 // Every unit is piled or hauled, and none goes to a pile that's out of reach.

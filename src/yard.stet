@@ -17,6 +17,9 @@ pub table Ground | symbol: Char | description: Str {
 pub data Pile { letter: Char, square: Size, room: Amount, holds: Amount = 0 }
   where room + holds <= max_amount
 
+// The room that the pile would have if all its snow melted.
+pub fn Pile.capacity(self) -> Amount { @room + @holds }
+
 pub type Refusal =
   | pile_on(Ground)
   | square_taken(Char)
