@@ -4,22 +4,25 @@
 // would then pay its own lowest fare. A valid plan pays at least those fares, and at most the tolls
 // for full piles, so it costs at least the difference.
 import ./plans { Job, Patch, Plan, Split }
-import ./terms { cost, cost_at, is_valid, load, sent, steps }
+import ./terms { cost, cost_at, is_valid, load, sent, steps, total_cost }
+import ./winters { Winter }
 import ./yard { Amount }
 
 // The bound is always sound. It equals `hint`'s cost if that's a cheapest plan.
-pub fn least_cost(job: Job, hint: Plan) -> i128 {
-  claim every plan: Plan {
-    if is_valid(job, plan) { result <= cost(job, plan) }
+pub fn least_cost(winter: Winter, hint: [Plan]) -> i128 {
+  require winter.thaws == [0]
+  claim every plans: List<Plan> {
+    if is_valid(winter, plans) { result <= total_cost(winter, plans) }
   }
 
-  tolls = tolls_for(job, hint)
-  prove every plan: Plan {
-    if is_valid(job, plan) {
-      all_fares(job, tolls) - full_tolls(job, tolls) <= cost(job, plan)
+  [job] = winter.jobs else panic("only one fall can be planned so far")
+  tolls = tolls_for(job, hint[0], winter.piles.size)
+  prove every plans: List<Plan> {
+    if is_valid(winter, plans) {
+      all_fares(job, tolls) - full_tolls(winter, tolls) <= total_cost(winter, plans)
     }
   } by {
-    no_plan_beats_the_tolls(job, plan, tolls)
+    no_plan_beats_the_tolls(winter, job, plans[0], tolls)
   }
 
   var fares = i128(0), full = i128(0)
@@ -29,10 +32,10 @@ pub fn least_cost(job: Job, hint: Plan) -> i128 {
     fares += patch.snow * lowest_fare(patch, tolls, job.truck_price)
   }
 
-  for pile, room in job.room {
-    invariant full == range_list(0, pile).sum(each => toll(tolls, each) * room_in(job, each))
+  for pile in 0..winter.piles.size {
+    invariant full == range_list(0, pile).sum(each => toll(tolls, each) * room_in(winter, each))
 
-    full += tolls[pile] * room
+    full += tolls[pile] * winter.piles[pile].room
   }
 
   fares - full
@@ -40,11 +43,11 @@ pub fn least_cost(job: Job, hint: Plan) -> i128 {
 
 // Raises the tolls until no patch would rather send its snow elsewhere. This is Bellman-Ford on the
 // piles and the truck, so for a cheapest plan it settles within one round for each pile.
-fn tolls_for(job: Job, plan: Plan) -> List<Size> {
-  claim result.size == job.room.size
+fn tolls_for(job: Job, plan: Plan, pile_count: Size) -> List<Size> {
+  claim result.size == pile_count
 
-  var tolls: List<Size> = List.filled(job.room.size, 0)
-  for _ in 0..job.room.size {
+  var tolls: List<Size> = List.filled(pile_count, 0)
+  for _ in 0..pile_count {
     for at, patch in job.patches {
       paid = highest_fare_paid(patch, plan.splits[at], tolls, job.truck_price)
       for pile, distance in patch.distances {
@@ -80,7 +83,7 @@ fn lowest_fare(patch: Patch, tolls: [Size], truck_price: Amount) -> Int {
 
 spec fn toll(tolls: [Size], pile: Int) -> Int { tolls.get(pile) else 0 }
 
-spec fn room_in(job: Job, pile: Int) -> Int { job.room.get(pile) else 0 }
+spec fn room_in(winter: Winter, pile: Int) -> Int { winter.piles.get(pile)?.room else 0 }
 
 // The least that a unit pays, by truck or at one of the first `count` piles.
 spec fn fare(patch: Patch, tolls: [Size], truck_price: Int, count: Int) -> Int {
@@ -108,45 +111,48 @@ spec fn all_fares(job: Job, tolls: [Size]) -> Int {
   range_list(0, job.patches.size).sum(at => fares_at(job, tolls, at))
 }
 
-spec fn full_tolls(job: Job, tolls: [Size]) -> Int {
-  range_list(0, job.room.size).sum(pile => toll(tolls, pile) * room_in(job, pile))
+spec fn full_tolls(winter: Winter, tolls: [Size]) -> Int {
+  range_list(0, winter.piles.size).sum(pile => toll(tolls, pile) * room_in(winter, pile))
 }
 
 spec fn tolls_paid(split: Split, tolls: [Size], count: Int) -> Int {
   range_list(0, count).sum(pile => toll(tolls, pile) * sent(split, pile))
 }
 
-proof fn no_plan_beats_the_tolls(job: Job, plan: Plan, tolls: [Size]) {
-  require is_valid(job, plan)
-  claim all_fares(job, tolls) - full_tolls(job, tolls) <= cost(job, plan)
+proof fn no_plan_beats_the_tolls(winter: Winter, job: Job, plan: Plan, tolls: [Size]) {
+  require winter.jobs == [job], winter.thaws == [0], is_valid(winter, [plan])
+  claim all_fares(job, tolls) - full_tolls(winter, tolls) <= cost(job, plan)
 
-  patches_pay_their_fares(job, plan, tolls, job.patches.size)
+  patches_pay_their_fares(winter, job, plan, tolls, job.patches.size)
 
   // What the patches pay in tolls is what the piles collect, and a full pile collects the most.
-  piles = range_list(0, job.room.size)
+  piles = range_list(0, winter.piles.size)
 
   sum_by_rows_or_columns(
     plan.splits,
     piles,
     (split, pile) => toll(tolls, pile) * sent(split, pile),
-    split => tolls_paid(split, tolls, job.room.size),
+    split => tolls_paid(split, tolls, winter.piles.size),
     pile => toll(tolls, pile) * load(plan, pile),
   )
   sum_le(
     piles,
     pile => toll(tolls, pile) * load(plan, pile),
-    pile => toll(tolls, pile) * room_in(job, pile),
+    pile => toll(tolls, pile) * room_in(winter, pile),
   )
 }
 
-proof fn patches_pay_their_fares(job: Job, plan: Plan, tolls: [Size], count: Int) {
-  require is_valid(job, plan), 0 <= count <= job.patches.size
+proof fn patches_pay_their_fares(winter: Winter, job: Job, plan: Plan, tolls: [Size], count: Int) {
+  require winter.jobs == [job],
+    winter.thaws == [0],
+    is_valid(winter, [plan]),
+    0 <= count <= job.patches.size
   claim range_list(0, count).sum(at => fares_at(job, tolls, at))
     <= range_list(0, count).sum(at => cost_at(job, plan, at))
-      + plan.splits[..count].sum(split => tolls_paid(split, tolls, job.room.size))
+      + plan.splits[..count].sum(split => tolls_paid(split, tolls, winter.piles.size))
 
   if count > 0 {
-    patches_pay_their_fares(job, plan, tolls, count - 1)
+    patches_pay_their_fares(winter, job, plan, tolls, count - 1)
     patch_pays_its_fare(job.patches[count - 1], plan.splits[count - 1], tolls, job.truck_price)
   }
 }

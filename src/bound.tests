@@ -1,16 +1,16 @@
 import ./flow
-import ./samples { job_of, plan_of, random_job }
+import ./samples { day_of, day_with, plan_of, random_day }
 
 test "a cheapest plan meets its bound" (seed: u64) {
-  job = random_job(seed, 30, 8, 9)
-  plan = flow.solve(job)
-  expect least_cost(job, plan) == plan.cost(job)
+  day = random_day(seed, 30, 8, 9)
+  plans = flow.solve(day)
+  expect least_cost(day, plans) == day.cost(plans)
 }
 
 test "a dearer plan doesn't" {
-  job = job_of([(5, [1, 2]), (5, [1, 9])], [5, 5], 20)
+  day = day_of([(5, [1, 2]), (5, [1, 9])], [5, 5], 20)
   plan = plan_of([[5, 0, 0], [0, 5, 0]])
-  expect least_cost(job, plan) < plan.cost(job)
+  expect least_cost(day, [plan]) < day.cost([plan])
 }
 
 // Patch n uses pile n, and can also reach pile n - 1. Only the last has snow hauled, so each round
@@ -25,8 +25,8 @@ test "tolls settle along a chain of all 26 piles" {
     }),
   })
 
-  job = Job { patches, room: List.filled(26, 1), truck_price: 100 }
-  plan = flow.solve(job)
-  expect plan.splits[25].hauled == 1
-  expect least_cost(job, plan) == plan.cost(job)
+  day = day_with(patches, room: List.filled(26, 1), truck_price: 100)
+  plans = flow.solve(day)
+  expect plans[0].splits[25].hauled == 1
+  expect least_cost(day, plans) == day.cost(plans)
 }

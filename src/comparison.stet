@@ -1,45 +1,53 @@
 // Neither the C module nor the flow solver is proved, so their plans are checked here.
 import ./bound
 import ./flow
-import ./plans { Job, Plan }
+import ./plans { Plan }
 import ./survey
-import ./terms { cost, is_valid, sends_to_nearest, wastes_the_truck }
+import ./terms { is_valid, sends_to_nearest, total_cost, wastes_the_truck }
+import ./winters { Winter }
 
 pub type Comparison {
-  pub readonly job: Job,
-  pub readonly old_plan: Plan,
-  pub readonly new_plan: Plan,
+  pub readonly winter: Winter,
+  pub readonly old_plans: List<Plan>,
+  pub readonly new_plans: List<Plan>,
 }
-  // Both plans account for all the snow, and overfill no pile.
-  claim is_valid(@job, @old_plan) and is_valid(@job, @new_plan)
+  // Both plans account for all of each fall's snow, and never overfill a pile.
+  claim is_valid(@winter, @old_plans) and is_valid(@winter, @new_plans)
   // The saving is measured against the nearest-pile rule, and no other plan.
-  claim sends_to_nearest(@job, @old_plan)
-  // The new plan never costs more than the old one, or than any other.
-  claim cost(@job, @new_plan) <= cost(@job, @old_plan)
-  claim every other: Plan {
-    if is_valid(@job, other) { cost(@job, @new_plan) <= cost(@job, other) }
+  claim sends_to_nearest(@winter, @old_plans)
+  // Over the whole winter, the new plan never costs more than the old one, or than any other.
+  claim total_cost(@winter, @new_plans) <= total_cost(@winter, @old_plans)
+  claim every others: List<Plan> {
+    if is_valid(@winter, others) {
+      total_cost(@winter, @new_plans) <= total_cost(@winter, others)
+    }
   }
-  // The new plan hauls nothing that a pile with room would take for the same cost or less.
-  claim not wastes_the_truck(@job, @new_plan)
+  // The new plan hauls nothing that a pile would take for the same cost or less, without
+  // overfilling then or later.
+  claim not wastes_the_truck(@winter, @new_plans)
 
-pub fn Comparison.new(take job: Job) -> Comparison {
-  claim result.job == old job
+pub fn Comparison.new(take winter: Winter) -> Comparison {
+  claim result.winter == old winter
 
-  old_plan = survey.nearest_plan(job)
-  new_plan = flow.solve(job)
-  checked(job, old_plan, new_plan)
+  old_plans = survey.nearest_plans(winter)
+  new_plans = flow.solve(winter)
+  checked(winter, old_plans, new_plans)
 }
 
-fn checked(take job: Job, take old_plan: Plan, take new_plan: Plan) -> Comparison {
-  if not old_plan.is_valid(job) { panic("the old plan breaks the rules") }
-  if not old_plan.sends_to_nearest(job) { panic("the old plan passes over a pile with room") }
-  if not new_plan.is_valid(job) { panic("the new plan breaks the rules") }
-  if new_plan.cost(job) > bound.least_cost(job, new_plan) {
+fn checked(
+  take winter: Winter,
+  take old_plans: List<Plan>,
+  take new_plans: List<Plan>,
+) -> Comparison {
+  if not winter.is_valid(old_plans) { panic("the old plan breaks the rules") }
+  if not winter.sends_to_nearest(old_plans) { panic("the old plan passes over a pile with room") }
+  if not winter.is_valid(new_plans) { panic("the new plan breaks the rules") }
+  if winter.cost(new_plans) > bound.least_cost(winter, new_plans) {
     panic("the new plan isn't the cheapest")
   }
 
   // The cost can't show this, since a tie between a pile and the truck costs the same either way.
-  if new_plan.wastes_the_truck(job) { panic("the new plan hauls snow that a pile would take") }
+  if winter.wastes_the_truck(new_plans) { panic("the new plan hauls snow that a pile would take") }
 
-  Comparison { job, old_plan, new_plan }
+  Comparison { winter, old_plans, new_plans }
 }

@@ -1,27 +1,29 @@
 import sim
 import tasks
-import ./samples { job_of, plan_of, random_job }
+import ./samples { day_of, plan_of, random_day }
 
 test "every job passes the checks, and the new plan costs no more" (seed: u64) {
-  job = random_job(seed, 60, 26, each(3, 1_000_000))
-  both = Comparison(job)
-  expect both.new_plan.cost(job) <= both.old_plan.cost(job)
+  day = random_day(seed, 60, 26, each(3, 1_000_000))
+  both = Comparison(day)
+  expect day.cost(both.new_plans) <= day.cost(both.old_plans)
 }
 
 test "nothing is hauled that a pile with room would take as cheaply" (seed: u64) {
-  job = random_job(seed, 30, 8, 9)
-  plan = Comparison(job).new_plan
-  for at, patch in job.patches {
+  day = random_day(seed, 30, 8, 9)
+  plan = Comparison(day).new_plans[0]
+  for at, patch in day.jobs[0].patches {
     for pile, distance in patch.distances {
-      if plan.splits[at].hauled > 0 and distance is some(steps) and steps <= job.truck_price {
-        expect plan.load(pile) == job.room[pile]
+      if plan.splits[at].hauled > 0
+          and distance is some(steps)
+          and steps <= day.jobs[0].truck_price {
+        expect plan.load(pile) == day.piles[pile].room
       }
     }
   }
 }
 
 test "a plan that overfills, loses snow or isn't the cheapest stops the program" {
-  job = job_of([(5, [1])], [4], 9)
+  day = day_of([(5, [1])], [4], 9)
   best = plan_of([[4, 1]])
   (old_plan, new_plan) = each(
     (plan_of([[5, 0]]), best),
@@ -32,24 +34,26 @@ test "a plan that overfills, loses snow or isn't the cheapest stops the program"
   )
 
   sim.allow_panics(1)
-  expect tasks.isolated(() => checked(job, old_plan, new_plan)) fails tasks.StopReport { .. }
+  expect tasks.isolated(() => checked(day, [old_plan], [new_plan])) fails tasks.StopReport { .. }
 }
 
 test "a cheapest plan that gives a tie to the truck stops the program" {
-  job = job_of([(5, [9])], [5], 9)
+  day = day_of([(5, [9])], [5], 9)
   piled = plan_of([[5, 0]])
-  expect checked(job, piled, piled).new_plan == piled
+  expect checked(day, [piled], [piled]).new_plans == [piled]
 
   sim.allow_panics(1)
-  expect tasks.isolated(() => checked(job, piled, plan_of([[4, 1]]))) fails tasks.StopReport { .. }
+  expect tasks.isolated(() => checked(day, [piled], [plan_of([[4, 1]])])) fails tasks.StopReport {
+    ..,
+  }
 }
 
 test "a valid old plan that isn't the nearest-pile rule's stops the program" {
-  job = job_of([(5, [1, 300])], [4, 9], 999)
+  day = day_of([(5, [1, 300])], [4, 9], 999)
   best = plan_of([[4, 1, 0]])
-  expect checked(job, best, best).old_plan == best
+  expect checked(day, [best], [best]).old_plans == [best]
 
   sim.allow_panics(1)
   old_plan = plan_of([each([4, 0, 1], [3, 2, 0])])
-  expect tasks.isolated(() => checked(job, old_plan, best)) fails tasks.StopReport { .. }
+  expect tasks.isolated(() => checked(day, [old_plan], [best])) fails tasks.StopReport { .. }
 }

@@ -3,7 +3,8 @@
 //     source --snow--> patch --push--> pile --room--> sink
 //                        `------------truck------------'
 import graph
-import ./plans { Job, Plan, Split }
+import ./plans { Plan, Split }
+import ./winters { Winter }
 import ./yard { Amount }
 
 const source = 0
@@ -30,15 +31,16 @@ type Routes { pushes: List<Size?>, truck: Size }
 fn push_cost(steps: Amount) -> u32 { u32(2 * steps) }
 fn truck_cost(price: Amount) -> u32 { u32(2 * price + 1) }
 
-pub fn solve(job: Job) -> Plan {
+pub fn solve(winter: Winter) -> List<Plan> {
+  [job] = winter.jobs else panic("only one fall can be planned so far")
   var edges = Edges {}, routes = List<Routes>()
-  for pile, room in job.room { edges.add(first_pile + pile, sink, room, 0) }
+  for at, pile in winter.piles { edges.add(first_pile + at, sink, pile.room, 0) }
 
-  first_patch = first_pile + job.room.size
+  first_patch = first_pile + winter.piles.size
   for at, patch in job.patches {
     node = first_patch + at
     edges.add(source, node, patch.snow, 0)
-    pushes = List.filled_by(job.room.size, pile => {
+    pushes = List.filled_by(winter.piles.size, pile => {
       patch.distances[pile].map(
         steps => edges.add(node, first_pile + pile, patch.snow, push_cost(steps))
       )
@@ -55,7 +57,7 @@ pub fn solve(job: Job) -> Plan {
   units =
     network.min_cost_flow(source, sink, edges.capacities, edges.costs, Int.max_value()).edge_flows
 
-  Plan { splits: routes.map(each => each.split(units)) }
+  [Plan { splits: routes.map(each => each.split(units)) }]
 }
 
 // `units` has the flow on each edge.

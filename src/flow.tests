@@ -1,30 +1,30 @@
 import ./bound
 import ./plans { Patch }
-import ./samples { job_of, plan_of, random_job }
+import ./samples { day_of, day_with, plan_of, random_day }
 
 test "the handy pile is saved for the patch that has no other nearby" {
-  job = job_of([(5, [1, 2]), (5, [1, 9])], [5, 5], 20)
-  expect solve(job) == plan_of([[0, 5, 0], [5, 0, 0]])
+  day = day_of([(5, [1, 2]), (5, [1, 9])], [5, 5], 20)
+  expect solve(day) == [plan_of([[0, 5, 0], [5, 0, 0]])]
 }
 
 test "when the piles fill up, the truck takes the farthest snow" {
-  expect solve(job_of([(4, [9]), (4, [1])], [5], 20)) == plan_of([[1, 3], [4, 0]])
+  expect solve(day_of([(4, [9]), (4, [1])], [5], 20)) == [plan_of([[1, 3], [4, 0]])]
 }
 
 test "the truck loses a tie, but wins when it's cheaper" {
-  expect solve(job_of([(4, [7])], [9], 7)) == plan_of([[4, 0]])
-  expect solve(job_of([(4, [7])], [9], 6)) == plan_of([[0, 4]])
+  expect solve(day_of([(4, [7])], [9], 7)) == [plan_of([[4, 0]])]
+  expect solve(day_of([(4, [7])], [9], 6)) == [plan_of([[0, 4]])]
 }
 
 test "snow with no pile in reach is hauled" {
-  expect solve(job_of([(4, [none])], [9], 7)) == plan_of([[0, 4]])
-  expect solve(job_of([(4, [])], [], 7)) == plan_of([[4]])
+  expect solve(day_of([(4, [none])], [9], 7)) == [plan_of([[0, 4]])]
+  expect solve(day_of([(4, [])], [], 7)) == [plan_of([[4]])]
 }
 
 test "the largest amounts and prices" {
   most = yard.max_amount
-  job = job_of([(most, [most]), (most, [most - 1])] + List.filled(5, (most, [most])), [most], most)
-  expect solve(job) == plan_of([[0, most], [most, 0]] + List.filled(5, [0, most]))
+  day = day_of([(most, [most]), (most, [most - 1])] + List.filled(5, (most, [most])), [most], most)
+  expect solve(day) == [plan_of([[0, most], [most, 0]] + List.filled(5, [0, most]))]
 }
 
 // Tries every destination for every unit, where `units` has each one's distances. Returns the least
@@ -46,29 +46,30 @@ fn best_by_trial(units: [List<Amount?>], edit room: List<Amount>, truck_price: I
 }
 
 test "no plan is cheaper, or as cheap with less hauling" (seed: u64) {
-  job = random_job(seed, 4, 3, 2)
-  plan = solve(job)
-  var room = copy job.room
-  units = job.patches.flat_map(patch => List.filled(patch.snow, patch.distances))
+  day = random_day(seed, 4, 3, 2)
+  plans = solve(day)
+  var room = day.piles.map(pile => pile.room)
+  units = day.jobs[0].patches.flat_map(patch => List.filled(patch.snow, patch.distances))
 
-  expect plan.is_valid(job)
-  expect (Int(plan.cost(job)), plan.hauled()) == best_by_trial(units, edit room, job.truck_price)
+  expect day.is_valid(plans)
+  expect (Int(day.cost(plans)), plans[0].hauled())
+    == best_by_trial(units, edit room, day.jobs[0].truck_price)
 }
 
 // At a thousand times the costs, an extra 1 for each hauled unit can only break ties, since there
 // are fewer than a thousand units.
 test "a larger job's plan also hauls the least among the cheapest" (seed: u64) {
-  job = random_job(seed, 60, 26, 9)
-  plan = solve(job)
-  tilted = Job {
-    patches: job.patches.map(patch => Patch {
+  day = random_day(seed, 60, 26, 9)
+  plans = solve(day)
+  tilted = day_with(
+    patches: day.jobs[0].patches.map(patch => Patch {
       snow: patch.snow,
       distances: patch.distances.map(distance => distance.map(steps => Amount(1000 * steps))),
     }),
-    room: job.room,
-    truck_price: 1000 * job.truck_price + 1,
-  }
+    room: day.piles.map(pile => pile.room),
+    truck_price: 1000 * day.jobs[0].truck_price + 1,
+  )
 
-  expect plan.is_valid(tilted)
-  expect plan.cost(tilted) == bound.least_cost(tilted, plan)
+  expect tilted.is_valid(plans)
+  expect tilted.cost(plans) == bound.least_cost(tilted, plans)
 }

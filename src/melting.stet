@@ -34,3 +34,13 @@ pub fn fits(pile: Pile, thaws: [Amount], loads: [Int]) -> Bool {
 
   true
 }
+
+// Whether the pile could take another unit of this fall, without overfilling then or later.
+pub fn fits_one_more(pile: Pile, thaws: [Amount], loads: [Int], fall: Size) -> Bool {
+  require fall < loads.size and loads.size == thaws.size
+  claim result == terms.fits_one_more(pile, thaws, loads, fall)
+
+  var heavier = copy loads
+  heavier[fall] += 1
+  fits(pile, thaws, heavier)
+}

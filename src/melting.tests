@@ -1,4 +1,4 @@
-fn pile_with(room: Amount, holds: Amount) -> Pile { Pile { letter: 'A', square: 0, room, holds } }
+import ./samples { pile_with }
 
 test "a thaw frees what it melts, whether the pile began with that snow or got it since" {
   expect rooms(pile_with(room: 0, holds: 5), [0, 3, 100], [0, 3, 5]) == [0, 3, 5]

@@ -5,10 +5,8 @@ import ./yard { Amount }
 // `distances` has the steps to each pile, or none where there's no way through.
 pub data Patch { snow: Amount, distances: List<Amount?> }
 
-// `room` has each pile's remaining capacity. Pushing a unit costs 1 a step, and hauling one costs
-// `truck_price`.
-pub data Job { patches: List<Patch>, room: List<Amount>, truck_price: Amount }
-  where patches.all(patch => patch.distances.size == room.size)
+// One fall's snow. Pushing a unit costs 1 a step, and hauling one costs `truck_price`.
+pub data Job { patches: List<Patch>, truck_price: Amount }
 
 // Where one patch's snow goes. `piled` has the units for each pile.
 pub data Split { piled: List<Amount>, hauled: Amount }
@@ -31,16 +29,12 @@ pub fn Plan.hauled(self) -> Int {
   @splits.sum(split => Int(split.hauled))
 }
 
-pub fn Plan.is_valid(self, job: Job) -> Bool {
-  claim result == terms.is_valid(job, self)
+pub fn Plan.clears_all(self, job: Job) -> Bool {
+  claim result == terms.clears_all(job, self)
 
   if @splits.size != job.patches.size { return false }
   for at, split in @splits {
     if not split.clears(job.patches[at]) { return false }
-  }
-
-  for pile, room in job.room {
-    if @load(pile) > room { return false }
   }
 
   true
@@ -57,34 +51,27 @@ fn Split.clears(self, patch: Patch) -> Bool {
   @piled.sum() + @hauled == patch.snow
 }
 
-pub fn Plan.wastes_the_truck(self, job: Job) -> Bool {
+pub fn Plan.hauls_past(self, job: Job, pile: Size) -> Bool {
   require @splits.size == job.patches.size
-  claim result == terms.wastes_the_truck(job, self)
+  claim result == terms.hauls_past(job, self, pile)
 
-  for pile, room in job.room {
-    if @load(pile) >= room { continue }
-    for at, patch in job.patches {
-      if @splits[at].hauled > 0
-          and patch.distances[pile] is some(push)
-          and push <= job.truck_price {
-        return true
-      }
+  for at, patch in job.patches {
+    if @splits[at].hauled > 0 and patch.distances[pile] is some(push) and push <= job.truck_price {
+      return true
     }
   }
 
   false
 }
 
-pub fn Plan.sends_to_nearest(self, job: Job) -> Bool {
+pub fn Plan.fills_first(self, job: Job, pile: Size, room: Int) -> Bool {
   require @splits.size == job.patches.size
-  claim result == terms.sends_to_nearest(job, self)
+  claim result == terms.fills_first(job, self, pile, room)
 
-  for pile, room in job.room {
-    var filled = 0
-    for at, split in @splits {
-      filled += split.piled[pile]
-      if filled < room and split.passes_over(job.patches[at], pile) { return false }
-    }
+  var filled = 0
+  for at, split in @splits {
+    filled += split.piled[pile]
+    if filled < room and split.passes_over(job.patches[at], pile) { return false }
   }
 
   true

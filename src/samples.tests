@@ -1,10 +1,29 @@
 // Jobs and plans that several modules' tests share.
 import random
 import ./plans { Job, Patch, Plan, Split }
-import ./yard { Amount }
+import ./winters { Winter }
+import ./yard { Amount, Pile }
 
-pub fn job_of(patches: [(Amount, List<Amount?>)], room: [Amount], truck_price: Amount) -> Job {
-  Job { patches: patches.map(((snow, distances)) => Patch { snow, distances }), room, truck_price }
+pub fn job_of(patches: [(Amount, List<Amount?>)], truck_price: Amount) -> Job {
+  Job { patches: patches.map(((snow, distances)) => Patch { snow, distances }), truck_price }
+}
+
+// Planning doesn't look at a pile's letter or square.
+pub fn pile_with(room: Amount, holds: Amount) -> Pile {
+  Pile { letter: 'A', square: 0, room, holds }
+}
+
+// A winter that has only today's snow.
+pub fn day_with(patches: [Patch], room: [Amount], truck_price: Amount) -> Winter {
+  Winter {
+    piles: room.map(units => pile_with(units, 0)),
+    thaws: [0],
+    jobs: [Job { patches, truck_price }],
+  }
+}
+
+pub fn day_of(patches: [(Amount, List<Amount?>)], room: [Amount], truck_price: Amount) -> Winter {
+  day_with(job_of(patches, truck_price).patches, room, truck_price)
 }
 
 // Each row has the units for each pile, and then for the truck.
@@ -12,8 +31,8 @@ pub fn plan_of(rows: [List<Amount>]) -> Plan {
   Plan { splits: rows.map(row => Split { piled: row[..row.size - 1], hauled: row[row.size - 1] }) }
 }
 
-// A job with up to `most_patches` patches and `most_piles` piles, some of them out of reach.
-pub fn random_job(seed: u64, most_patches: Size, most_piles: Size, most_snow: Size) -> Job {
+// A day with up to `most_patches` patches and `most_piles` piles, some of them out of reach.
+pub fn random_day(seed: u64, most_patches: Size, most_piles: Size, most_snow: Size) -> Winter {
   var rng = random.new(seed)
   pile_count = rng.below(most_piles + 1)
   patches = List.filled_by(rng.below(most_patches + 1), _ => Patch {
@@ -23,5 +42,5 @@ pub fn random_job(seed: u64, most_patches: Size, most_piles: Size, most_snow: Si
 
   fair_share = patches.size * most_snow / (pile_count + 1)
   room = List.filled_by(pile_count, _ => Amount(rng.below(fair_share + 2)))
-  Job { patches, room, truck_price: rng.below(12) }
+  day_with(patches, room, rng.below(12))
 }

@@ -3,13 +3,13 @@ import ./old_module { OldModule, no_way }
 import ./plans { Job, Patch, Plan, Split }
 import ./routes
 import ./terms
+import ./winters { Winter }
 import ./yard { Amount, Yard }
 
 // The job has a patch for each of the yard's `patch_squares`, in the same order.
 pub fn measure(courtyard: Yard, truck_price: Amount) -> Job {
-  // The job has all of the yard's snow, and each pile's own room.
+  // The job has all of the yard's snow.
   claim result.patches.sum(patch => Int(patch.snow)) == courtyard.snow.sum()
-  claim result.room == courtyard.piles.map(pile => pile.room)
 
   // Each patch has its own square's snow and distances, and the truck has its price.
   claim terms.is_job_for(courtyard, truck_price, result)
@@ -25,7 +25,7 @@ pub fn measure(courtyard: Yard, truck_price: Amount) -> Job {
     distances: by_pile.map(distances => distances[at]),
   })
 
-  Job { patches, room: piles.map(pile => pile.room), truck_price }
+  Job { patches, truck_price }
 }
 
 fn distances_to(courtyard: Yard, blocked: [u8], squares: [Int], goal: Size) -> List<Amount?> {
@@ -42,16 +42,21 @@ fn distances_to(courtyard: Yard, blocked: [u8], squares: [Int], goal: Size) -> L
   squares.map(square => to_distance(steps[square]))
 }
 
+pub fn nearest_plans(winter: Winter) -> List<Plan> {
+  [job] = winter.jobs else panic("only one fall can be planned so far")
+  [nearest_plan(job, winter.piles.map(pile => Int(pile.room)))]
+}
+
 // The plan by the nearest-pile rule, which hauls whatever it doesn't pile.
-pub fn nearest_plan(job: Job) -> Plan {
+fn nearest_plan(job: Job, room: [Int]) -> Plan {
   sent = OldModule.send_nearest(
     job.patches.flat_map(patch => patch.distances.map(from_distance)),
     job.patches.map(patch => Int(patch.snow)),
-    job.room.map(room => Int(room)),
+    room,
   )
 
   splits = List.filled_by(job.patches.size, at => {
-    piled = row_of(sent, at, job.room.size)
+    piled = row_of(sent, at, room.size)
     Split { piled: piled.map(to_amount), hauled: to_amount(job.patches[at].snow - piled.sum()) }
   })
 

@@ -1,16 +1,17 @@
 import sim
 import tasks
-import ./samples { job_of, plan_of, random_job }
+import ./samples { day_of, day_with, plan_of, random_day }
 import ./sketches { random_sketch }
 import ./yard_file
 
-fn job_in(text: Str) -> Job {
+fn day_in(text: Str) -> Winter {
   file = yard_file.parse(text)
-  measure(file.yard, file.truck_price)
+  job = measure(file.yard, file.truck_price)
+  day_with(job.patches, file.yard.piles.map(pile => pile.room), job.truck_price)
 }
 
 test "pushes cross exits, drains and piles, but not obstacles" {
-  job = job_in("""
+  day = day_in("""
     .#3#7
     =@.##
     pile A at 1 1 room 4
@@ -18,12 +19,12 @@ test "pushes cross exits, drains and piles, but not obstacles" {
     snow 2 at 1 1
     truck 9
     """)
-  expect job == job_of([(2, [0, 3]), (3, [4, 1]), (7, [none, none])], [4, 5], 9)
+  expect day == day_of([(2, [0, 3]), (3, [4, 1]), (7, [none, none])], [4, 5], 9)
 }
 
 test "a yard may have no piles or no snow" {
-  expect job_in("12\ntruck 9") == job_of([(1, []), (2, [])], [], 9)
-  expect job_in("..\ntruck 9\npile A at 1 1 room 4") == job_of([], [4], 9)
+  expect day_in("12\ntruck 9") == day_of([(1, []), (2, [])], [], 9)
+  expect day_in("..\ntruck 9\npile A at 1 1 room 4") == day_of([], [4], 9)
 }
 
 test "a yard's job matches a plain search from each pile" (seed: u64) {
@@ -35,21 +36,21 @@ test "a yard's job matches a plain search from each pile" (seed: u64) {
   })
 
   room = sketch.piles.map(pile => Amount(pile.room))
-  expect job_in(sketch.file()) == Job { patches, room, truck_price: sketch.truck_price }
+  expect day_in(sketch.file()) == day_with(patches, room, sketch.truck_price)
 }
 
 test "a push along a winding passage may be too long for 16 bits" {
   lane = ".".repeat(400)
   wall = "#".repeat(399)
   map = "{lane}\n{wall}.\n{lane}\n.{wall}\n".repeat(100)
-  expect job_in("{map}pile A at 1 1 room 4\nsnow 3 at 400 1\ntruck 9")
-    == job_of([(3, [200 * 401 - 1])], [4], 9)
+  expect day_in("{map}pile A at 1 1 room 4\nsnow 3 at 400 1\ntruck 9")
+    == day_of([(3, [200 * 401 - 1])], [4], 9)
 }
 
 test "a wrong distance from C stops the program, even on a square with no snow" {
   yard = ".#3\n...\npile A at 1 1 room 4\ntruck 9"
   OldModule.measure.answer_next([0, no_way, 4, 1, 2, 3])
-  expect job_in(yard) == job_of([(3, [4])], [4], 9)
+  expect day_in(yard) == day_of([(3, [4])], [4], 9)
 
   sim.allow_panics(1)
   OldModule.measure.answer_next(
@@ -61,18 +62,18 @@ test "a wrong distance from C stops the program, even on a square with no snow" 
       [0, no_way, 4, 3, 2, 3],
     )
   )
-  expect tasks.isolated(() => job_in(yard)) fails tasks.StopReport { .. }
+  expect tasks.isolated(() => day_in(yard)) fails tasks.StopReport { .. }
 }
 
 test "the old rule hauls only what's left, however cheap the truck is" {
-  job = job_of([(5, [1, 4]), (3, [2, none])], [4, 9], 0)
-  expect nearest_plan(job) == plan_of([[4, 1, 0], [0, 0, 3]])
+  day = day_of([(5, [1, 4]), (3, [2, none])], [4, 9], 0)
+  expect nearest_plans(day) == [plan_of([[4, 1, 0], [0, 0, 3]])]
 }
 
 test "the old plan matches sending one unit at a time" (seed: u64) {
-  job = random_job(seed, 12, 5, 9)
-  var room = copy job.room, splits = List<Split>()
-  for patch in job.patches {
+  day = random_day(seed, 12, 5, 9)
+  var room = day.piles.map(pile => pile.room), splits = List<Split>()
+  for patch in day.jobs[0].patches {
     var split = Split { piled: List.filled(room.size, 0), hauled: 0 }
     for _ in 0..patch.snow {
       var choices = List<(Int, Int)>()
@@ -91,19 +92,21 @@ test "the old plan matches sending one unit at a time" (seed: u64) {
     splits.push(split)
   }
 
-  expect nearest_plan(job) == Plan { splits }
-  expect nearest_plan(job).is_valid(job)
+  expect nearest_plans(day) == [Plan { splits }]
+  expect day.is_valid(nearest_plans(day))
 }
 
-test "the old plan passes its check, however long the pushes" (job: Job) {
-  plan = nearest_plan(job)
-  expect plan.is_valid(job) and plan.sends_to_nearest(job)
+type Day = Winter where it.thaws == [0]
+
+test "the old plan passes its check, however long the pushes" (day: Day) {
+  plans = nearest_plans(day)
+  expect day.is_valid(plans) and day.sends_to_nearest(plans)
 }
 
 test "an impossible answer from C stops the program" {
   sim.allow_panics(1)
   OldModule.send_nearest.answer_next([each(-1, 6)])
-  expect tasks.isolated(() => nearest_plan(job_of([(5, [1])], [9], 3))) fails tasks.StopReport {
+  expect tasks.isolated(() => nearest_plans(day_of([(5, [1])], [9], 3))) fails tasks.StopReport {
     ..,
   }
 }

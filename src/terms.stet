@@ -2,13 +2,13 @@
 // terms, which call none of the code that they judge.
 import ./plans { Job, Patch, Plan, Split }
 import ./routes { Route, is_cut_off, is_shortest }
+import ./winters { Winter }
 import ./yard { Amount, Pile, Yard }
 
-// The job has the yard's piles, and a patch for each square that has snow, in reading order.
+// The job has a patch for each square that has snow, in reading order.
 pub spec fn is_job_for(courtyard: Yard, truck_price: Int, job: Job) -> Bool {
   squares = snowy_squares(courtyard)
   job.truck_price == truck_price
-    and job.room == courtyard.piles.map(pile => pile.room)
     and job.patches.size == squares.size
     and every at, patch in job.patches { is_patch_on(courtyard, squares[at], patch) }
 }
@@ -35,11 +35,16 @@ pub spec fn is_distance(courtyard: Yard, from: Int, to: Int, distance: Amount?) 
   }
 }
 
-// Every patch is cleared, and no pile gets more than it has room for.
-pub spec fn is_valid(job: Job, plan: Plan) -> Bool {
+// Every fall is cleared, and no pile is ever overfilled. `plans` has a plan for each fall.
+pub spec fn is_valid(winter: Winter, plans: [Plan]) -> Bool {
+  plans.size == winter.jobs.size
+    and every fall, plan in plans { clears_all(winter.jobs[fall], plan) }
+    and every number, pile in winter.piles { fits(pile, winter.thaws, loads_on(plans, number)) }
+}
+
+pub spec fn clears_all(job: Job, plan: Plan) -> Bool {
   plan.splits.size == job.patches.size
     and every at, split in plan.splits { clears(job.patches[at], split) }
-    and every pile, room in job.room { load(plan, pile) <= room }
 }
 
 // The snow in a pile before a fall's thaw. `loads` has the units that it gets from each fall.
@@ -69,22 +74,52 @@ pub spec fn clears(patch: Patch, split: Split) -> Bool {
     and every pile, units in split.piled { units == 0 or patch.distances[pile] is not none }
 }
 
-// Some snow is hauled, though a pile with room would take it for the same cost or less.
-pub spec fn wastes_the_truck(job: Job, plan: Plan) -> Bool {
-  any at, patch in job.patches {
-    plan.splits.get(at) is some(split) and split.hauled > 0 and any pile, room in job.room {
-      load(plan, pile) < room and patch.distances[pile] is some(push) and push <= job.truck_price
+// Some snow is hauled, though a pile would take a unit of it for the same cost or less, without
+// overfilling then or later.
+pub spec fn wastes_the_truck(winter: Winter, plans: [Plan]) -> Bool {
+  any number, pile in winter.piles {
+    any fall, job in winter.jobs {
+      fall < plans.size
+        and hauls_past(job, plans[fall], number)
+        and fits_one_more(pile, winter.thaws, loads_on(plans, number), fall)
     }
   }
 }
 
-// The old rule: once a patch has had its turn, no pile that it passed over has any room left.
-pub spec fn sends_to_nearest(job: Job, plan: Plan) -> Bool {
-  plan.splits.size == job.patches.size and every pile, room in job.room {
-    every at, patch in job.patches {
-      if passes_over(patch, plan.splits[at], pile) {
-        plan.splits[..at + 1].sum(split => sent(split, pile)) >= room
-      }
+// Some snow is hauled that would cost no more to push to the pile.
+pub spec fn hauls_past(job: Job, plan: Plan, pile: Int) -> Bool {
+  any at, patch in job.patches {
+    plan.splits.get(at) is some(split)
+      and split.hauled > 0
+      and 0 <= pile < patch.distances.size
+      and patch.distances[pile] is some(push)
+      and push <= job.truck_price
+  }
+}
+
+pub spec fn fits_one_more(pile: Pile, thaws: [Amount], loads: [Int], fall: Int) -> Bool {
+  0 <= fall < loads.size and fits(pile, thaws, loads.with_item_at(fall, loads[fall] + 1))
+}
+
+// Each fall follows the old rule, with the room that these plans and the thaws have left it.
+pub spec fn sends_to_nearest(winter: Winter, plans: [Plan]) -> Bool {
+  plans.size == winter.jobs.size and every number, pile in winter.piles {
+    every fall, job in winter.jobs {
+      fills_first(
+        job,
+        plans[fall],
+        number,
+        room_at(pile, winter.thaws, loads_on(plans, number), fall),
+      )
+    }
+  }
+}
+
+// The old rule: once a patch has had its turn, a pile that it passed over has no room left.
+pub spec fn fills_first(job: Job, plan: Plan, pile: Int, room: Int) -> Bool {
+  plan.splits.size == job.patches.size and every at, patch in job.patches {
+    if passes_over(patch, plan.splits[at], pile) {
+      plan.splits[..at + 1].sum(split => sent(split, pile)) >= room
     }
   }
 }
@@ -101,7 +136,19 @@ pub spec fn passes_over(patch: Patch, split: Split, pile: Int) -> Bool {
 
 pub spec fn load(plan: Plan, pile: Int) -> Int { plan.splits.sum(split => sent(split, pile)) }
 
+pub spec fn loads_on(plans: [Plan], pile: Int) -> [Int] { plans.map(plan => load(plan, pile)) }
+
 pub spec fn hauled(plan: Plan) -> Int { plan.splits.sum(split => Int(split.hauled)) }
+
+pub spec fn total_cost(winter: Winter, plans: [Plan]) -> Int {
+  range_list(0, winter.jobs.size).sum(fall => fall_cost(winter, plans, fall))
+}
+
+pub spec fn fall_cost(winter: Winter, plans: [Plan], fall: Int) -> Int {
+  job = winter.jobs.get(fall) else return 0
+  plan = plans.get(fall) else return 0
+  cost(job, plan)
+}
 
 pub spec fn cost(job: Job, plan: Plan) -> Int {
   range_list(0, job.patches.size).sum(at => cost_at(job, plan, at))
@@ -125,12 +172,12 @@ pub spec fn steps(patch: Patch, pile: Int) -> Int {
 }
 
 // The piles' totals and the truck's add up to all the snow in the job.
-pub proof fn totals_account_for_all_snow(job: Job, plan: Plan) {
-  require is_valid(job, plan)
-  claim range_list(0, job.room.size).sum(pile => load(plan, pile)) + hauled(plan)
+pub proof fn totals_account_for_all_snow(job: Job, plan: Plan, pile_count: Size) {
+  require clears_all(job, plan), every patch in job.patches { patch.distances.size == pile_count }
+  claim range_list(0, pile_count).sum(pile => load(plan, pile)) + hauled(plan)
     == job.patches.sum(patch => Int(patch.snow))
 
-  piles = range_list(0, job.room.size)
+  piles = range_list(0, pile_count)
 
   sum_by_rows_or_columns(
     plan.splits,
@@ -143,7 +190,7 @@ pub proof fn totals_account_for_all_snow(job: Job, plan: Plan) {
 
 // Whatever a plan pushes has a way to its pile around the obstacles, of the length that's paid for.
 pub proof fn no_push_crosses_an_obstacle(courtyard: Yard, job: Job, plan: Plan) {
-  require is_job_for(courtyard, job.truck_price, job), is_valid(job, plan)
+  require is_job_for(courtyard, job.truck_price, job), clears_all(job, plan)
   claim every at, square in snowy_squares(courtyard) {
     every number, pile in courtyard.piles {
       sent(plan.splits[at], number) == 0 or any route: Route {
