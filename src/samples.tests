@@ -35,12 +35,41 @@ pub fn plan_of(rows: [List<Amount>]) -> Plan {
 pub fn random_day(seed: u64, most_patches: Size, most_piles: Size, most_snow: Size) -> Winter {
   var rng = random.new(seed)
   pile_count = rng.below(most_piles + 1)
-  patches = List.filled_by(rng.below(most_patches + 1), _ => Patch {
-    snow: rng.below(most_snow + 1),
-    distances: List.filled_by(pile_count, _ => Amount.of(rng.below(9) - 1)),
-  })
-
+  patches = random_patches(edit rng, most_patches, pile_count, most_snow)
   fair_share = patches.size * most_snow / (pile_count + 1)
   room = List.filled_by(pile_count, _ => Amount(rng.below(fair_share + 2)))
   day_with(patches, room, rng.below(12))
+}
+
+// Today and up to `most_falls` more. A thaw may be nothing, or more than any pile can hold.
+pub fn random_winter(
+  seed: u64,
+  most_falls: Size,
+  most_patches: Size,
+  most_piles: Size,
+  most_snow: Size,
+) -> Winter {
+  var rng = random.new(seed)
+  pile_count = rng.below(most_piles + 1)
+  jobs = List.filled_by(1 + rng.below(most_falls + 1), _ => Job {
+    patches: random_patches(edit rng, most_patches, pile_count, most_snow),
+    truck_price: rng.below(16),
+  })
+
+  share = most_patches * most_snow / (4 * pile_count + 1) + 2
+  piles = List.filled_by(pile_count, _ => pile_with(rng.below(2 * share), rng.below(share)))
+  thaws = List.filled_by(jobs.size - 1, _ => Amount(rng.below([1, share, 4 * share][rng.below(3)])))
+  Winter { piles, thaws: [0] + thaws, jobs }
+}
+
+fn random_patches(
+  edit rng: random.Rng,
+  most: Size,
+  pile_count: Size,
+  most_snow: Size,
+) -> List<Patch> {
+  List.filled_by(rng.below(most + 1), _ => Patch {
+    snow: rng.below(most_snow + 1),
+    distances: List.filled_by(pile_count, _ => Amount.of(rng.below(9) - 1)),
+  })
 }

@@ -1,4 +1,5 @@
 // Puts the old module's flat tables in this program's terms.
+import ./melting
 import ./old_module { OldModule, no_way }
 import ./plans { Job, Patch, Plan, Split }
 import ./routes
@@ -42,9 +43,20 @@ fn distances_to(courtyard: Yard, blocked: [u8], squares: [Int], goal: Size) -> L
   squares.map(square => to_distance(steps[square]))
 }
 
+// The nearest-pile rule takes each fall in turn, with the room that it has left itself.
 pub fn nearest_plans(winter: Winter) -> List<Plan> {
-  [job] = winter.jobs else panic("only one fall can be planned so far")
-  [nearest_plan(job, winter.piles.map(pile => Int(pile.room)))]
+  var room = winter.piles.map(pile => Int(pile.room)), plans = List<Plan>()
+  for fall, job in winter.jobs {
+    for at, pile in winter.piles {
+      room[at] = melting.room_after_thaw(pile, room[at], winter.thaws[fall])
+    }
+
+    plan = nearest_plan(job, room)
+    for at in 0..room.size { room[at] -= plan.load(at) }
+    plans.push(plan)
+  }
+
+  plans
 }
 
 // The plan by the nearest-pile rule, which hauls whatever it doesn't pile.

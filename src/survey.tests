@@ -1,6 +1,6 @@
 import sim
 import tasks
-import ./samples { day_of, day_with, plan_of, random_day }
+import ./samples { day_of, day_with, plan_of, random_day, random_winter }
 import ./sketches { random_sketch }
 import ./yard_file
 
@@ -70,10 +70,9 @@ test "the old rule hauls only what's left, however cheap the truck is" {
   expect nearest_plans(day) == [plan_of([[4, 1, 0], [0, 0, 3]])]
 }
 
-test "the old plan matches sending one unit at a time" (seed: u64) {
-  day = random_day(seed, 12, 5, 9)
-  var room = day.piles.map(pile => pile.room), splits = List<Split>()
-  for patch in day.jobs[0].patches {
+fn one_unit_at_a_time(job: Job, edit room: List<Amount>) -> Plan {
+  var splits = List<Split>()
+  for patch in job.patches {
     var split = Split { piled: List.filled(room.size, 0), hauled: 0 }
     for _ in 0..patch.snow {
       var choices = List<(Int, Int)>()
@@ -92,15 +91,28 @@ test "the old plan matches sending one unit at a time" (seed: u64) {
     splits.push(split)
   }
 
-  expect nearest_plans(day) == [Plan { splits }]
-  expect day.is_valid(nearest_plans(day))
+  Plan { splits }
 }
 
-type Day = Winter where it.thaws == [0]
+test "the old plan matches sending one unit at a time" (seed: u64) {
+  winter = each(random_day(seed, 12, 5, 9), random_winter(seed, 6, 12, 5, 9))
+  var room = winter.piles.map(pile => pile.room), plans = List<Plan>()
+  for fall, job in winter.jobs {
+    for at, pile in winter.piles {
+      held = pile.holds + pile.room - room[at]
+      room[at] += min(winter.thaws[fall], held)
+    }
 
-test "the old plan passes its check, however long the pushes" (day: Day) {
-  plans = nearest_plans(day)
-  expect day.is_valid(plans) and day.sends_to_nearest(plans)
+    plans.push(one_unit_at_a_time(job, edit room))
+  }
+
+  expect nearest_plans(winter) == plans
+  expect winter.is_valid(plans) and winter.sends_to_nearest(plans)
+}
+
+test "the old plan passes its check, however long the pushes" (winter: Winter) {
+  plans = nearest_plans(winter)
+  expect winter.is_valid(plans) and winter.sends_to_nearest(plans)
 }
 
 test "an impossible answer from C stops the program" {
