@@ -1,62 +1,97 @@
 // A cost that no valid plan can beat. A plan that meets it is a cheapest one, however it was found.
 //
-// Suppose that the piles had no limits, and each charged a toll on every unit instead. Each patch
-// would then pay its own lowest fare. A valid plan pays at least those fares, and at most the tolls
-// for full piles, so it costs at least the difference.
+// Suppose that the piles had no limits, and at each fall each charged a toll on every unit instead.
+// Each patch would then pay its own lowest fare. A valid plan pays at least those fares, and at
+// most the tolls that the piles can collect without overfilling, so it costs at least the
+// difference.
+import ./melting
 import ./plans { Job, Patch, Plan, Split }
-import ./terms { cost, cost_at, is_valid, load, sent, steps, total_cost }
+import ./terms { cost, cost_at, is_valid, load, loads_on, room_at, sent, steps, total_cost }
 import ./winters { Winter }
-import ./yard { Amount }
+import ./yard { Amount, Pile }
 
 // The bound is always sound. It equals `hint`'s cost if that's a cheapest plan.
 pub fn least_cost(winter: Winter, hint: [Plan]) -> i128 {
-  require winter.thaws == [0]
   claim every plans: List<Plan> {
     if is_valid(winter, plans) { result <= total_cost(winter, plans) }
   }
 
-  [job] = winter.jobs else panic("only one fall can be planned so far")
-  tolls = tolls_for(job, hint[0], winter.piles.size)
+  tolls = tolls_for(winter, hint)
   prove every plans: List<Plan> {
     if is_valid(winter, plans) {
-      all_fares(job, tolls) - full_tolls(winter, tolls) <= total_cost(winter, plans)
+      winter_fares(winter, tolls) - full_tolls(winter, tolls) <= total_cost(winter, plans)
     }
   } by {
-    no_plan_beats_the_tolls(winter, job, plans[0], tolls)
+    no_plan_beats_the_tolls(winter, plans, tolls)
   }
 
   var fares = i128(0), full = i128(0)
-  for at, patch in job.patches {
-    invariant fares == range_list(0, at).sum(each => fares_at(job, tolls, each))
+  for fall, job in winter.jobs {
+    invariant fares == range_list(0, fall).sum(each => fall_fares(winter, tolls, each))
 
-    fares += patch.snow * lowest_fare(patch, tolls, job.truck_price)
+    fares += lowest_fares(job, tolls[fall])
   }
 
-  for pile in 0..winter.piles.size {
-    invariant full == range_list(0, pile).sum(each => toll(tolls, each) * room_in(winter, each))
+  for at, pile in winter.piles {
+    invariant full == range_list(0, at).sum(each => pile_limit(winter, tolls, each))
 
-    full += tolls[pile] * winter.piles[pile].room
+    full += most_collected(pile, winter.thaws, tolls, at)
   }
 
   fares - full
 }
 
-// Raises the tolls until no patch would rather send its snow elsewhere. This is Bellman-Ford on the
-// piles and the truck, so for a cheapest plan it settles within one round for each pile.
-fn tolls_for(job: Job, plan: Plan, pile_count: Size) -> List<Size> {
-  claim result.size == pile_count
+// Raises the tolls until no patch would rather send its snow elsewhere, and no pile would rather
+// use its room at another fall. The result has a row for each fall, with a toll for each pile. This
+// is Bellman-Ford, so for a cheapest plan it settles within one round for each toll.
+fn tolls_for(winter: Winter, plans: [Plan]) -> List<List<Size>> {
+  pile_count = winter.piles.size
+  links = links_in(winter, plans)
 
-  var tolls: List<Size> = List.filled(pile_count, 0)
-  for _ in 0..pile_count {
-    for at, patch in job.patches {
-      paid = highest_fare_paid(patch, plan.splits[at], tolls, job.truck_price)
-      for pile, distance in patch.distances {
-        if distance is some(push) { tolls[pile] = max(tolls[pile], paid - push) }
-      }
+  var tolls: List<List<Size>> = List.filled(winter.jobs.size, List.filled(pile_count, 0))
+  for _ in 0..winter.jobs.size * pile_count {
+    before = copy tolls
+    for fall, job in winter.jobs { raise_tolls(job, plans[fall], edit tolls[fall]) }
+    for link in links {
+      tolls[link.to][link.pile] = max(tolls[link.to][link.pile], tolls[link.from][link.pile])
     }
+
+    if tolls == before { break }
   }
 
   tolls
+}
+
+// Room that a pile didn't use at the fall `to` could be used at the fall `from`, so its toll at
+// `to` has to be at least as high.
+type Link { pile: Size, from: Size, to: Size }
+
+// They're in an order that carries a toll along a whole run of falls in one round.
+fn links_in(winter: Winter, plans: [Plan]) -> List<Link> {
+  var links = List<Link>()
+  for pile in 0..winter.piles.size {
+    rooms = winter.rooms(plans, pile)
+    for fall in 1..plans.size {
+      had_room_left = plans[fall - 1].load(pile) < rooms[fall - 1]
+      if had_room_left { links.push(Link { pile, from: fall - 1, to: fall }) }
+    }
+
+    for fall in reverse 1..plans.size {
+      has_snow_left = rooms[fall] < winter.piles[pile].capacity()
+      if has_snow_left { links.push(Link { pile, from: fall, to: fall - 1 }) }
+    }
+  }
+
+  links
+}
+
+fn raise_tolls(job: Job, plan: Plan, edit tolls: List<Size>) {
+  for at, patch in job.patches {
+    paid = highest_fare_paid(patch, plan.splits[at], tolls, job.truck_price)
+    for pile, distance in patch.distances {
+      if distance is some(push) { tolls[pile] = max(tolls[pile], paid - push) }
+    }
+  }
 }
 
 fn highest_fare_paid(patch: Patch, split: Split, tolls: [Size], truck_price: Amount) -> Int {
@@ -70,6 +105,19 @@ fn highest_fare_paid(patch: Patch, split: Split, tolls: [Size], truck_price: Amo
   highest
 }
 
+fn lowest_fares(job: Job, tolls: [Size]) -> i128 {
+  claim result == all_fares(job, tolls)
+
+  var fares = i128(0)
+  for at, patch in job.patches {
+    invariant fares == range_list(0, at).sum(each => fares_at(job, tolls, each))
+
+    fares += patch.snow * lowest_fare(patch, tolls, job.truck_price)
+  }
+
+  fares
+}
+
 fn lowest_fare(patch: Patch, tolls: [Size], truck_price: Amount) -> Int {
   claim result == fare(patch, tolls, truck_price, patch.distances.size)
 
@@ -81,9 +129,53 @@ fn lowest_fare(patch: Patch, tolls: [Size], truck_price: Amount) -> Int {
   lowest
 }
 
+// Today's room earns today's toll. After that, a thaw lets what it melts be charged for again, and
+// a rise in the toll can be charged on no more than a whole pile.
+fn most_collected(pile: Pile, thaws: [Amount], tolls: [List<Size>], number: Size) -> i128 {
+  claim result == toll_limit(pile, thaws, tolls, number, thaws.size)
+
+  var most = i128(0)
+  for fall, thaw in thaws {
+    invariant most == toll_limit(pile, thaws, tolls, number, fall)
+
+    now = tolls[fall][number]
+    if fall == 0 {
+      most += now * melting.room_after_thaw(pile, pile.room, thaw)
+    } else {
+      kept = min(now, tolls[fall - 1][number])
+      most += kept * min(thaw, pile.capacity()) + (now - kept) * pile.capacity()
+    }
+  }
+
+  most
+}
+
+spec fn tolls_at(tolls: [List<Size>], fall: Int) -> [Size] {
+  if 0 <= fall < tolls.size { tolls[fall] } else { [] }
+}
+
 spec fn toll(tolls: [Size], pile: Int) -> Int { tolls.get(pile) else 0 }
 
-spec fn room_in(winter: Winter, pile: Int) -> Int { winter.piles.get(pile)?.room else 0 }
+// The most that a pile collects from the first `count` falls.
+spec fn toll_limit(
+  pile: Pile,
+  thaws: [Amount],
+  tolls: [List<Size>],
+  number: Int,
+  count: Int,
+) -> Int {
+  if count <= 0 { return 0 }
+  fall = count - 1
+  capacity = pile.room + pile.holds
+  thaw: Int = thaws.get(fall) else 0
+  now = toll(tolls_at(tolls, fall), number)
+  if fall == 0 { return now * min(pile.room + thaw, capacity) }
+
+  kept = min(now, toll(tolls_at(tolls, fall - 1), number))
+  toll_limit(pile, thaws, tolls, number, fall)
+    + kept * min(thaw, capacity)
+    + (now - kept) * capacity
+}
 
 // The least that a unit pays, by truck or at one of the first `count` piles.
 spec fn fare(patch: Patch, tolls: [Size], truck_price: Int, count: Int) -> Int {
@@ -111,48 +203,66 @@ spec fn all_fares(job: Job, tolls: [Size]) -> Int {
   range_list(0, job.patches.size).sum(at => fares_at(job, tolls, at))
 }
 
-spec fn full_tolls(winter: Winter, tolls: [Size]) -> Int {
-  range_list(0, winter.piles.size).sum(pile => toll(tolls, pile) * room_in(winter, pile))
+spec fn fall_fares(winter: Winter, tolls: [List<Size>], fall: Int) -> Int {
+  job = winter.jobs.get(fall) else return 0
+  all_fares(job, tolls_at(tolls, fall))
+}
+
+spec fn winter_fares(winter: Winter, tolls: [List<Size>]) -> Int {
+  range_list(0, winter.jobs.size).sum(fall => fall_fares(winter, tolls, fall))
+}
+
+spec fn pile_limit(winter: Winter, tolls: [List<Size>], number: Int) -> Int {
+  pile = winter.piles.get(number) else return 0
+  toll_limit(pile, winter.thaws, tolls, number, winter.thaws.size)
+}
+
+spec fn full_tolls(winter: Winter, tolls: [List<Size>]) -> Int {
+  range_list(0, winter.piles.size).sum(pile => pile_limit(winter, tolls, pile))
 }
 
 spec fn tolls_paid(split: Split, tolls: [Size], count: Int) -> Int {
   range_list(0, count).sum(pile => toll(tolls, pile) * sent(split, pile))
 }
 
-proof fn no_plan_beats_the_tolls(winter: Winter, job: Job, plan: Plan, tolls: [Size]) {
-  require winter.jobs == [job], winter.thaws == [0], is_valid(winter, [plan])
-  claim all_fares(job, tolls) - full_tolls(winter, tolls) <= cost(job, plan)
+proof fn no_plan_beats_the_tolls(winter: Winter, plans: [Plan], tolls: [List<Size>]) {
+  require is_valid(winter, plans)
+  claim winter_fares(winter, tolls) - full_tolls(winter, tolls) <= total_cost(winter, plans)
+}
 
-  patches_pay_their_fares(winter, job, plan, tolls, job.patches.size)
+proof fn fall_pays_its_fares(job: Job, plan: Plan, tolls: [Size], pile_count: Size) {
+  require terms.clears_all(job, plan),
+    every patch in job.patches { patch.distances.size == pile_count }
+  claim all_fares(job, tolls)
+    <= cost(job, plan) + range_list(0, pile_count).sum(pile => toll(tolls, pile) * load(plan, pile))
 
-  // What the patches pay in tolls is what the piles collect, and a full pile collects the most.
-  piles = range_list(0, winter.piles.size)
+  patches_pay_their_fares(job, plan, tolls, pile_count, job.patches.size)
 
+  // What the patches pay in tolls is what the piles collect.
   sum_by_rows_or_columns(
     plan.splits,
-    piles,
+    range_list(0, pile_count),
     (split, pile) => toll(tolls, pile) * sent(split, pile),
-    split => tolls_paid(split, tolls, winter.piles.size),
+    split => tolls_paid(split, tolls, pile_count),
     pile => toll(tolls, pile) * load(plan, pile),
-  )
-  sum_le(
-    piles,
-    pile => toll(tolls, pile) * load(plan, pile),
-    pile => toll(tolls, pile) * room_in(winter, pile),
   )
 }
 
-proof fn patches_pay_their_fares(winter: Winter, job: Job, plan: Plan, tolls: [Size], count: Int) {
-  require winter.jobs == [job],
-    winter.thaws == [0],
-    is_valid(winter, [plan]),
-    0 <= count <= job.patches.size
+proof fn patches_pay_their_fares(
+  job: Job,
+  plan: Plan,
+  tolls: [Size],
+  pile_count: Size,
+  count: Int,
+) {
+  require terms.clears_all(job, plan), 0 <= count <= job.patches.size
+  require every patch in job.patches { patch.distances.size == pile_count }
   claim range_list(0, count).sum(at => fares_at(job, tolls, at))
     <= range_list(0, count).sum(at => cost_at(job, plan, at))
-      + plan.splits[..count].sum(split => tolls_paid(split, tolls, winter.piles.size))
+      + plan.splits[..count].sum(split => tolls_paid(split, tolls, pile_count))
 
   if count > 0 {
-    patches_pay_their_fares(winter, job, plan, tolls, count - 1)
+    patches_pay_their_fares(job, plan, tolls, pile_count, count - 1)
     patch_pays_its_fare(job.patches[count - 1], plan.splits[count - 1], tolls, job.truck_price)
   }
 }

@@ -1,5 +1,6 @@
 import ./flow
-import ./samples { day_of, day_with, plan_of, random_day }
+import ./samples { day_of, day_with, job_of, pile_with, plan_of, random_day, random_winter }
+import ./survey
 
 test "a cheapest plan meets its bound" (seed: u64) {
   day = random_day(seed, 30, 8, 9)
@@ -29,4 +30,20 @@ test "tolls settle along a chain of all 26 piles" {
   plans = flow.solve(day)
   expect plans[0].splits[25].hauled == 1
   expect least_cost(day, plans) == day.cost(plans)
+}
+
+test "a cheapest winter meets its bound, and no hint lifts the bound above it" (seed: u64) {
+  winter = random_winter(seed, 12, 8, 5, 9)
+  plans = flow.solve(winter)
+  expect least_cost(winter, plans) == winter.cost(plans)
+  expect least_cost(winter, survey.nearest_plans(winter)) <= winter.cost(plans)
+}
+
+test "tolls settle when one fall in 201 gets all the room" {
+  dear = each(0, 100, 200)
+  jobs = List.filled_by(201, fall => job_of([(2, [1])], if fall == dear { 50 } else { 10 }))
+  winter = Winter { piles: [pile_with(1, 5)], thaws: List.filled(201, 0), jobs }
+  plans = flow.solve(winter)
+  expect plans[dear].hauled() == 1
+  expect least_cost(winter, plans) == winter.cost(plans)
 }

@@ -1,6 +1,7 @@
 import sim
 import tasks
-import ./samples { day_of, plan_of, random_day }
+import ./plans { Job }
+import ./samples { day_of, job_of, pile_with, plan_of, random_day, random_winter }
 
 test "every job passes the checks, and the new plan costs no more" (seed: u64) {
   day = random_day(seed, 60, 26, each(3, 1_000_000))
@@ -56,4 +57,28 @@ test "a valid old plan that isn't the nearest-pile rule's stops the program" {
   sim.allow_panics(1)
   old_plan = plan_of([each([4, 0, 1], [3, 2, 0])])
   expect tasks.isolated(() => checked(day, [old_plan], [best])) fails tasks.StopReport { .. }
+}
+
+test "every winter passes the checks, and the new plan costs no more" (seed: u64) {
+  winter = random_winter(seed, 20, 10, 8, each(3, 1_000_000))
+  both = Comparison(winter)
+  expect winter.cost(both.new_plans) <= winter.cost(both.old_plans)
+}
+
+test "a winter passes the checks, however large its numbers" (winter: Winter) {
+  both = Comparison(winter)
+  expect winter.cost(both.new_plans) <= winter.cost(both.old_plans)
+}
+
+test "a plan that's only the cheapest a fall at a time, or overfills later, stops the program" {
+  jobs: List<Job> = [job_of([(4, [2])], 10), job_of([(4, [1])], 50)]
+  winter = Winter { piles: [pile_with(4, 0)], thaws: [0, 0], jobs }
+  (piled, hauled) = (plan_of([[4, 0]]), plan_of([[0, 4]]))
+  expect checked(winter, [piled, hauled], [hauled, piled]).new_plans == [hauled, piled]
+
+  sim.allow_panics(1)
+  greedy: List<Plan> = [piled, each(hauled, piled)]
+  expect tasks.isolated(() => checked(winter, [piled, hauled], greedy)) fails tasks.StopReport {
+    ..,
+  }
 }
