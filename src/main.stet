@@ -8,7 +8,6 @@ import ./comparison { Comparison }
 import ./survey
 import ./terms
 import ./totals
-import ./winters { Winter }
 import ./yard_file { YardFile }
 import ./yard_map
 
@@ -23,24 +22,20 @@ fn report(file: YardFile) -> Text {
   // There's one comparison, for this file's yard and price, and its new plan is the one that's
   // drawn.
   claim Comparison.new.calls.size == 1
-  claim before Comparison.new(winter) {
-    winter.piles == file.yard.piles
-      and winter.thaws == [0]
-      and terms.is_job_for(file.yard, file.truck_price, winter.jobs[0])
-  }
-
+  claim before Comparison.new(winter) { terms.is_winter_for(file, winter) }
   claim before yard_map.draw(courtyard, plan) {
-    courtyard == file.yard and last Comparison.new returned both and plan == both.new_plans[0]
+    courtyard == file.today().yard
+      and last Comparison.new returned both
+      and plan == both.new_plans[0]
   }
 
   // The totals go beside the letters and the room of their own piles.
-  claim before totals.units_table(piles, _) { piles == file.yard.piles }
+  claim before totals.units_table(piles, _) { piles == file.today().yard.piles }
 
-  job = survey.measure(file.yard, file.truck_price)
-  both = Comparison(Winter { piles: file.yard.piles, thaws: [0], jobs: [job] })
+  both = Comparison(survey.measure_winter(file))
   [
-    yard_map.draw(file.yard, both.new_plans[0]),
-    totals.units_table(file.yard.piles, both),
+    yard_map.draw(file.today().yard, both.new_plans[0]),
+    totals.units_table(file.today().yard.piles, both),
     totals.cost_table(both),
   ].join("\n")
 }

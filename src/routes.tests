@@ -1,7 +1,7 @@
 import ./sketches { random_sketch }
 import ./yard_file
 
-fn yard_of(map: Str) -> Yard { yard_file.parse("{map}\ntruck 1").yard }
+fn yard_of(map: Str) -> Yard { yard_file.parse("{map}\ntruck 1").today().yard }
 
 test "a push goes around an obstacle, and not through it" {
   courtyard = yard_of(".#.\n.=@")
@@ -36,7 +36,7 @@ test "a plain search's distances pass, and no longer do if one is changed" (
   wrong: Int,
 ) {
   sketch = random_sketch(seed, 20, 1)
-  courtyard = yard_file.parse(sketch.file()).yard
+  courtyard = yard_file.parse(sketch.file()).today().yard
   spots = sketch.ground.keys()
   goal = Int(seed % u64(spots.size))
   plain = sketch.steps_to(spots[goal])

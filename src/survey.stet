@@ -6,6 +6,17 @@ import ./routes
 import ./terms
 import ./winters { Winter }
 import ./yard { Amount, Yard }
+import ./yard_file { YardFile }
+
+pub fn measure_winter(file: YardFile) -> Winter {
+  claim terms.is_winter_for(file, result)
+
+  Winter {
+    piles: file.today().yard.piles,
+    thaws: file.falls.map(fall => fall.thaw),
+    jobs: file.falls.map(fall => measure(fall.yard, fall.truck_price)),
+  }
+}
 
 // The job has a patch for each of the yard's `patch_squares`, in the same order.
 pub fn measure(courtyard: Yard, truck_price: Amount) -> Job {

@@ -4,6 +4,16 @@ import ./plans { Job, Patch, Plan, Split }
 import ./routes { Route, is_cut_off, is_shortest }
 import ./winters { Winter }
 import ./yard { Amount, Pile, Yard }
+import ./yard_file { YardFile }
+
+// The winter has the file's piles, and each fall's own thaw, snow and price.
+pub spec fn is_winter_for(file: YardFile, winter: Winter) -> Bool {
+  winter.jobs.size == file.falls.size and every at, fall in file.falls {
+    winter.piles == fall.yard.piles
+      and winter.thaws[at] == fall.thaw
+      and is_job_for(fall.yard, fall.truck_price, winter.jobs[at])
+  }
+}
 
 // The job has a patch for each square that has snow, in reading order.
 pub spec fn is_job_for(courtyard: Yard, truck_price: Int, job: Job) -> Bool {

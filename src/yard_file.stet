@@ -1,7 +1,14 @@
 // Reads a yard file, which README.md describes.
 import ./yard { Amount, Ground, Pile, Yard, max_amount }
 
-pub data YardFile { yard: Yard, truck_price: Amount }
+// `yard` has only this fall's snow on it, and `thaw` comes before that snow.
+pub data Fall { thaw: Amount, yard: Yard, truck_price: Amount }
+
+// Today's snow is fall 0. Every fall's yard has the piles as their lines gave them.
+pub data YardFile { falls: List<Fall> }
+  where falls.size > 0, falls.all(fall => fall.yard.piles == falls[0].yard.piles)
+
+pub fn YardFile.today(self) -> read Fall { @falls[0] }
 
 // What's wrong with a file, in words for the person who wrote it.
 pub data Mistake { message: Text }
@@ -57,7 +64,7 @@ pub fn parse(text: Str) -> YardFile {
   }
 
   truck_price = price else fail Mistake { message: "the truck needs a price, as in: truck 30" }
-  YardFile { yard: courtyard, truck_price }
+  YardFile { falls: [Fall { thaw: 0, yard: courtyard, truck_price }] }
 }
 
 fn parse_map(rows: [Line]) -> Yard {

@@ -13,22 +13,22 @@ test "a file with every kind of line" {
     snow 12 at 2 1
     snow 100 at 1 2
     """)
-  expect file.truck_price == 30 and file.yard.width == 3
-  expect file.yard.ground == [:paving, :paving, :obstacle, :exit, :drain, :paving]
-  expect file.yard.snow == [0, 103, 0, 12, 0, 9]
-  expect file.yard.piles
+  expect file.today().truck_price == 30 and file.today().yard.width == 3
+  expect file.today().yard.ground == [:paving, :paving, :obstacle, :exit, :drain, :paving]
+  expect file.today().yard.snow == [0, 103, 0, 12, 0, 9]
+  expect file.today().yard.piles
     == [Pile { letter: 'A', square: 5, room: 0 }, Pile { letter: 'B', square: 0, room: 40 }]
 }
 
 test "a pile may already hold snow, up to the limit with its room" {
   file = parse(".3\npile A at 1 1 room 1 holds 999999999\ntruck 7")
-  expect file.yard.piles == [Pile { letter: 'A', square: 0, room: 1, holds: 999_999_999 }]
-  expect file.yard.snow == [0, 3]
+  expect file.today().yard.piles == [Pile { letter: 'A', square: 0, room: 1, holds: 999_999_999 }]
+  expect file.today().yard.snow == [0, 3]
 }
 
 test "a file that was saved on Windows" {
-  expect parse("\u{feff}12\r\n34\r\ntruck 5\r\n").yard.snow == [1, 2, 3, 4]
-  expect parse("12 // converted twice\r\r\ntruck 5\r\r\n").yard.snow == [1, 2]
+  expect parse("\u{feff}12\r\n34\r\ntruck 5\r\n").today().yard.snow == [1, 2, 3, 4]
+  expect parse("12 // converted twice\r\r\ntruck 5\r\r\n").today().yard.snow == [1, 2]
 }
 
 fn mistake_in(text: Str) -> Text {
@@ -119,8 +119,10 @@ test "each square is where its symbol was drawn, or the file is refused" (seed: 
 
   places = places_in(text, tab_width: each(4, 8))
   (top, left) = places[0]
-  expect List.filled_by(file.yard.ground.size, square => file.yard.position_of(square))
-    == places.map(((line, column)) => (line - top + 1, column - left + 1))
+  expect List.filled_by(
+    file.today().yard.ground.size,
+    square => file.today().yard.position_of(square),
+  ) == places.map(((line, column)) => (line - top + 1, column - left + 1))
 }
 
 test "mistakes in the map" {
@@ -211,7 +213,7 @@ test "a damaged file is refused, or has its piles on paving" (position: u8, symb
   if symbol is some(other) { symbols[index] = other } else { symbols.truncate(index) }
 
   file = parse(symbols.map(c => "{c}").join("")) catch _ { return }
-  expect file.yard.piles.all(pile => file.yard.ground[pile.square] is :paving)
+  expect file.today().yard.piles.all(pile => file.today().yard.ground[pile.square] is :paving)
 }
 
 test "a large yard with a snow line for every square loses none of them" {
@@ -221,5 +223,5 @@ test "a large yard with a snow line for every square loses none of them" {
     text.add("snow {units} at {square / 300 + 1} {square % 300 + 1}\n")
   }
 
-  expect parse(text).yard.snow == depths
+  expect parse(text).today().yard.snow == depths
 }
