@@ -82,6 +82,23 @@ pub fn Yard.patch_squares(self) -> List<Int> {
   squares
 }
 
+// The same yard with only a fresh fall on it, which misses the obstacles and the piles' squares.
+pub fn Yard.with_fall(self, depth: Amount) -> Yard {
+  claim result.width == @width and result.ground == @ground and result.piles == @piles
+  claim every square, units in result.snow {
+    if @ground[square] is :obstacle or @piles.any(pile => pile.square == square) {
+      units == 0
+    } else {
+      units == depth
+    }
+  }
+
+  var snow = @ground.map(ground => if ground is :obstacle { Amount(0) } else { depth })
+  for pile in @piles { snow[pile.square] = 0 }
+
+  Yard { width: @width, ground: @ground, snow, piles: @piles }
+}
+
 pub fn Yard.add_snow(edit self, square: Size, units: Amount) {
   require square < @ground.size
   claim if succeeds { @snow.sum() == (old @snow).sum() + units }

@@ -33,6 +33,13 @@ test "snow adds up, anywhere but on an obstacle" {
   expect yard.patch_squares() == [0, 3, 4]
 }
 
+test "a fall covers exits and drains, but not obstacles or piles, and leaves no older snow" {
+  var yard = small_yard()
+  yard.add_pile(pile('A', 1))
+  for square in [0, 1] { yard.add_snow(square, 7) }
+  expect yard.with_fall(2).snow == [2, 0, 0, 2, 2, 2]
+}
+
 test "rows and columns count from 1, and stay on the map" {
   yard = small_yard()
   expect yard.square_at(1, 1) == 0 and yard.square_at(2, 3) == 5
