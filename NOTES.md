@@ -32,8 +32,8 @@ None.
 - Among equally cheap plans, the new plan is one that hauls the least.
 - Only one mistake is reported. A forbidden line break comes first, then the map's earliest faulty
   row, then the statements. Within a row, the order is a wrong symbol, a wrong width, a gap before
-  it, and its indentation. Within a statement, it's a wrong form, then a line that can't stand there
-  (a late pile, a second price or a 201st fall), then its values. A missing price for today is last.
+  it, and its indentation. Within a statement, it's a pile after a fall, a wrong form, a second
+  price or a 201st fall, and then its values. A missing price for today is last.
 - A `snow` line may put a fall's snow on a pile's own square, as it may today's.
 - `fall 0` counts as a fall, and gets its section. Today isn't one of the 200.
 - A line that begins with a letter is a statement, so between two rows it's a gap, even if it was

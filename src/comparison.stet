@@ -10,7 +10,11 @@ pub type Comparison {
   pub readonly winter: Winter,
   pub readonly old_plans: List<Plan>,
   pub readonly new_plans: List<Plan>,
+  pub readonly new_rooms: List<List<Int>>,
 }
+  // For each pile, `new_rooms` has its room at each fall under the new plan, after the thaw.
+  claim @new_rooms.size == @winter.piles.size
+  claim every at, rooms in @new_rooms { terms.are_rooms(@winter, @new_plans, at, rooms) }
   // Both plans account for all of each fall's snow, and never overfill a pile.
   claim is_valid(@winter, @old_plans) and is_valid(@winter, @new_plans)
   // The saving is measured against the nearest-pile rule, and no other plan.
@@ -49,5 +53,6 @@ fn checked(
   // The cost can't show this, since a tie between a pile and the truck costs the same either way.
   if winter.wastes_the_truck(new_plans) { panic("the new plan hauls snow that a pile would take") }
 
-  Comparison { winter, old_plans, new_plans }
+  new_rooms = List.filled_by(winter.piles.size, pile => winter.rooms(new_plans, pile))
+  Comparison { winter, old_plans, new_plans, new_rooms }
 }

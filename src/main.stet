@@ -19,25 +19,33 @@ data Options {
 Options is cli.Cli { yard as "YARD" }
 
 fn report(file: YardFile) -> Text {
-  // There's one comparison, for this file's yard and price, and its new plan is the one that's
-  // drawn.
+  // There's one comparison, for this file's winter, and each fall is drawn with its own new plan.
   claim Comparison.new.calls.size == 1
   claim before Comparison.new(winter) { terms.is_winter_for(file, winter) }
   claim before yard_map.draw(courtyard, plan) {
-    courtyard == file.today().yard
-      and last Comparison.new returned both
-      and plan == both.new_plans[0]
+    last Comparison.new returned both
+      and any at, fall in file.falls { courtyard == fall.yard and plan == both.new_plans[at] }
   }
 
   // The totals go beside the letters and the room of their own piles.
-  claim before totals.units_table(piles, _) { piles == file.today().yard.piles }
+  claim before totals.units_table(both) { both.winter.piles == file.today().yard.piles }
+  claim before totals.fall_units_table(both, _) { both.winter.piles == file.today().yard.piles }
 
   both = Comparison(survey.measure_winter(file))
-  [
-    yard_map.draw(file.today().yard, both.new_plans[0]),
-    totals.units_table(file.today().yard.piles, both),
-    totals.cost_table(both),
-  ].join("\n")
+  tables = totals.units_table(both) + "\n" + totals.cost_table(both)
+  if file.falls is [today] {
+    return yard_map.draw(today.yard, both.new_plans[0]) + "\n" + tables
+  }
+
+  var sections = ""
+  for at, fall in file.falls {
+    sections.add(if at == 0 { "Today\n" } else { "Fall {at}\n" })
+    sections.add(yard_map.draw(fall.yard, both.new_plans[at]) + "\n")
+    sections.add(totals.fall_units_table(both, at) + "\n")
+    sections.add(totals.fall_cost_table(both, at) + "\n")
+  }
+
+  sections + "Winter\n" + tables
 }
 
 fn main() -> u8 {

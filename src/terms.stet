@@ -72,6 +72,13 @@ pub spec fn room_at(pile: Pile, thaws: [Amount], loads: [Int], fall: Int) -> Int
   pile.room + pile.holds - after_thaw(held(pile, thaws, loads, fall), thaws, fall)
 }
 
+pub spec fn are_rooms(winter: Winter, plans: [Plan], number: Int, rooms: [Int]) -> Bool {
+  pile = winter.piles.get(number) else return false
+  rooms.size == winter.jobs.size and every fall, room in rooms {
+    room == room_at(pile, winter.thaws, loads_on(plans, number), fall)
+  }
+}
+
 // At no time does the pile get more than it then has room for.
 pub spec fn fits(pile: Pile, thaws: [Amount], loads: [Int]) -> Bool {
   every fall, units in loads { units <= room_at(pile, thaws, loads, fall) }

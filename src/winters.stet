@@ -18,6 +18,8 @@ pub fn loads_on(plans: [Plan], pile: Size) -> List<Int> {
 
 // A pile's room at each fall, after its thaw.
 pub fn Winter.rooms(self, plans: [Plan], pile: Size) -> List<Int> {
+  claim terms.are_rooms(self, plans, pile, result)
+
   melting.rooms(@piles[pile], @thaws, loads_on(plans, pile))
 }
 

@@ -1,6 +1,8 @@
 // Reads a yard file, which README.md describes.
 import ./yard { Amount, Ground, Pile, Yard, max_amount }
 
+const max_falls = 200  // not counting today
+
 // `yard` has only this fall's snow on it, and `thaw` comes before that snow.
 pub data Fall { thaw: Amount, yard: Yard, truck_price: Amount }
 
@@ -9,6 +11,9 @@ pub data YardFile { falls: List<Fall> }
   where falls.size > 0, falls.all(fall => fall.yard.piles == falls[0].yard.piles)
 
 pub fn YardFile.today(self) -> read Fall { @falls[0] }
+
+// A fall that's being read. It has a price once it has a truck line of its own.
+type Draft { thaw: Amount, yard: Yard, price: Amount? = none }
 
 // What's wrong with a file, in words for the person who wrote it.
 pub data Mistake { message: Text }
@@ -37,34 +42,49 @@ pub fn parse(text: Str) -> YardFile {
     if first.is_letter() { statements.push(line) } else { rows.push(line) }
   }
 
-  var courtyard = parse_map(rows)
-  var price: Amount? = none
-  for line in statements {
-    match line.text.words().list() {
-      ["truck", amount] => {
-        if price is not none { fail line.mistake("the truck already has a price") }
-        price = line.amount(amount)
-      }
-      ["pile", letter, "at", row, column, "room", room] => {
-        line.add_pile(edit courtyard, letter, row, column, room, holds: "0")
-      }
-      ["pile", letter, "at", row, column, "room", room, "holds", holds] => {
-        line.add_pile(edit courtyard, letter, row, column, room, holds)
-      }
-      ["snow", amount, "at", row, column] => {
-        units = line.amount(amount)
-        square = line.square(courtyard, row, column)
-        courtyard.add_snow(square, units) catch refusal { fail line.mistake(refusal.message()) }
-      }
-      ["truck", ..] => fail line.mistake("expected truck PRICE")
-      ["pile", ..] => fail line.mistake("expected pile LETTER at ROW COLUMN room UNITS")
-      ["snow", ..] => fail line.mistake("expected snow UNITS at ROW COLUMN")
-      else => fail line.mistake("expected truck, pile, snow or a row of the map")
-    }
+  var drafts: List<Draft> = [Draft { thaw: 0, yard: parse_map(rows) }]
+  for line in statements { line.apply(edit drafts) }
+
+  var truck_price = drafts[0].price
+    else fail Mistake { message: "the truck needs a price, as in: truck 30" }
+  var falls = List<Fall>()
+  for draft in take drafts {
+    truck_price = draft.price else truck_price
+    falls.push(Fall { thaw: draft.thaw, yard: draft.yard, truck_price })
   }
 
-  truck_price = price else fail Mistake { message: "the truck needs a price, as in: truck 30" }
-  YardFile { falls: [Fall { thaw: 0, yard: courtyard, truck_price }] }
+  YardFile { falls }
+}
+
+// A statement begins a fall, or adds to the last one.
+fn Line.apply(self, edit drafts: List<Draft>) {
+  last = drafts.size - 1
+  match @text.words().list() {
+    ["truck", amount] => {
+      if drafts[last].price is not none { fail @mistake("the truck already has a price") }
+      drafts[last].price = @amount(amount)
+    }
+    ["pile", ..] if last > 0 => fail @mistake("piles come before the first fall")
+    ["pile", letter, "at", row, column, "room", room] => {
+      @add_pile(edit drafts[last].yard, letter, row, column, room, holds: "0")
+    }
+    ["pile", letter, "at", row, column, "room", room, "holds", holds] => {
+      @add_pile(edit drafts[last].yard, letter, row, column, room, holds)
+    }
+    ["snow", amount, "at", row, column] => {
+      edit courtyard = drafts[last].yard
+      units = @amount(amount)
+      square = @square(courtyard, row, column)
+      courtyard.add_snow(square, units) catch refusal { fail @mistake(refusal.message()) }
+    }
+    ["fall", depth] => @add_fall(edit drafts, depth, thaw: "0")
+    ["fall", depth, "after", "thaw", thaw] => @add_fall(edit drafts, depth, thaw)
+    ["truck", ..] => fail @mistake("expected truck PRICE")
+    ["pile", ..] => fail @mistake("expected pile LETTER at ROW COLUMN room UNITS")
+    ["snow", ..] => fail @mistake("expected snow UNITS at ROW COLUMN")
+    ["fall", ..] => fail @mistake("expected fall DEPTH or fall DEPTH after thaw UNITS")
+    else => fail @mistake("expected truck, pile, snow or a row of the map")
+  }
 }
 
 fn parse_map(rows: [Line]) -> Yard {
@@ -128,6 +148,13 @@ fn Line.add_pile(
 
   pile = Pile { letter: name, square, room: free, holds: held }
   courtyard.add_pile(pile) catch refusal { fail @mistake(refusal.message()) }
+}
+
+fn Line.add_fall(self, edit drafts: List<Draft>, depth: Str, thaw: Str) {
+  if drafts.size > max_falls { fail @mistake("a winter has at most {max_falls} falls") }
+
+  covered = drafts[0].yard.with_fall(@amount(depth))
+  drafts.push(Draft { thaw: @amount(thaw), yard: covered })
 }
 
 fn Line.amount(self, word: Str) -> Amount {

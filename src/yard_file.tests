@@ -207,8 +207,56 @@ test "mistakes in piles and snow" {
   expect mistake_in(".1=@#\npile A at 1 1 room 5\n{line}") == "line 3: {message}"
 }
 
+test "the map is today's wherever it stands, and a price lasts until the next" {
+  file = parse("""
+    truck 9
+    pile A at 1 1 room 4
+    snow 1 at 1 3
+    fall 1000000000
+    .3=
+    fall 0 after thaw 1000000000
+    snow 2 at 1 1
+    truck 5
+    fall 2
+    """)
+  expect file.falls.map(fall => fall.yard.snow)
+    == [[0, 3, 1], [0, max_amount, max_amount], [2, 0, 0], [0, 2, 2]]
+  expect file.falls.map(fall => fall.thaw) == [0, 0, max_amount, 0]
+  expect file.falls.map(fall => fall.truck_price) == [9, 9, 5, 5]
+}
+
+test "mistakes in a winter" {
+  form = "expected fall DEPTH or fall DEPTH after thaw UNITS"
+  (line, message) = each(
+    ("fall", form),
+    ("fall 1 after thaw", form),
+    ("fall 1 after thaw 2 3", form),
+    ("fall -1", "expected a whole number from 0 to 1000000000, not -1"),
+    (
+      "fall 1 after thaw 1000000001",
+      "expected a whole number from 0 to 1000000000, not 1000000001",
+    ),
+    ("pile A at 1 1 room 5 holds 1", "piles come before the first fall"),
+    ("pile A", "piles come before the first fall"),
+    ("snow 1000000000 at 1 1", "a square can't hold more than 1000000000 units"),
+    ("snow 1 at 1 2", "snow can't lie on an obstacle"),
+  )
+  expect mistake_in(".#\nfall 1\n{line}") == "line 3: {message}"
+  expect mistake_in(".\nfall 1\ntruck 9") == "the truck needs a price, as in: truck 30"
+}
+
+test "a winter has today and up to 200 falls" {
+  longest = ".\ntruck 9\n" + "fall 0\n".repeat(200)
+  expect parse(longest).falls.size == 201
+  expect mistake_in(longest + each("fall 1", "fall 1 after thaw 1"))
+    == "line 203: a winter has at most 200 falls"
+}
+
 test "a damaged file is refused, or has its piles on paving" (position: u8, symbol: Char?) {
-  var symbols = ".3#\n=@9\ntruck 30 // each\npile A at 1 1 room 4\nsnow 12 at 2 1".char_list()
+  var symbols = each(
+    ".3#\n=@9\ntruck 30 // each\npile A at 1 1 room 4\nsnow 12 at 2 1",
+    ".3#\n=@9\ntruck 30\npile A at 1 1 room 4 holds 2\nfall 1 after thaw 3\ntruck 5\nfall 2",
+  ).char_list()
   index = Int(position) % symbols.size
   if symbol is some(other) { symbols[index] = other } else { symbols.truncate(index) }
 
