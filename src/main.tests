@@ -1,7 +1,7 @@
 // These tests run the real main, and the real C module, on a simulated machine.
 import server/scenarios { CommandResult, run_command, write_file }
-import ./read_back { expect_true_report }
-import ./sketches { Sketch, random_sketch, sketch_of_size }
+import ./read_back { expect_true_report, expect_true_winter_report }
+import ./sketches { Sketch, random_falls, random_sketch, sketch_of_size }
 
 // The old rule fills A from the first patch, so the second has a long push and needs the truck.
 const passage = """
@@ -56,6 +56,12 @@ fn report_on(sketch: Sketch) -> Text { report(yard_file.parse(sketch.file())) }
 test "a random yard's report reads back as one valid plan" (seed: u64) {
   sketch = random_sketch(seed, 16, each(12, 1_000_000_000))
   expect_true_report(sketch, report_on(sketch))
+}
+
+test "a random winter's report reads back as one valid plan" (seed: u64) {
+  falls = random_falls(seed, 8, each(12, 1_000_000_000))
+  text = falls.map(fall => fall.lines).join("")
+  expect_true_winter_report(falls, report(yard_file.parse(text)))
 }
 
 test "small yards' reports read back, and between them have every kind of patch" {

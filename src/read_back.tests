@@ -1,6 +1,6 @@
 // Reads a printed report as a caretaker would, and holds it against the yard that it's for. Nothing
 // here calls the program's code.
-import ./sketches { Sketch, Spot }
+import ./sketches { Sketch, SketchFall, Spot }
 
 // Where snow goes: a pile's capital letter, or this.
 const truck = '^'
@@ -14,16 +14,156 @@ type Distances = Map<Char, Map<Spot, Int>>
 // beside those of the nearest-pile rule.
 pub fn expect_true_report(sketch: Sketch, report: Str) {
   parts = report.split_text("\n\n").list()
-  expect parts.size is 4 | 5
-  notes = if parts.size == 5 { read_notes(parts[2]) } else { [] }
-  new_moves = read_plan(sketch, read_map(parts[0]), notes)
-
-  distances: Distances = Map.of(sketch.piles, pile => (pile.letter, sketch.steps_to(pile.spot)))
-  expect_rules_kept(sketch, distances, new_moves)
+  distances = distances_in(sketch)
+  new_moves = read_moves(sketch, distances, parts)
+  expect_piles_used_well(sketch, distances, new_moves)
 
   old_moves = nearest_pile_moves(sketch, distances)
   expect cells(parts[parts.size - 2]) == units_rows(sketch, old_moves, new_moves)
-  expect cells(parts[parts.size - 1]) == cost_rows(sketch, distances, old_moves, new_moves)
+  expect cells(parts[parts.size - 1])
+    == cost_rows(costs(sketch, distances, old_moves), costs(sketch, distances, new_moves))
+}
+
+// A pile, as one plan takes it through the winter.
+data Tally { letter: Char, room: Int, held: Int, piled: Int = 0, melted: Int = 0 }
+
+fn Tally.thaw(edit self, units: Int) {
+  lost = min(units, @held)
+  @held -= lost
+  @room += lost
+  @melted += lost
+}
+
+fn Tally.add(edit self, units: Int) {
+  @held += units
+  @room -= units
+  @piled += units
+}
+
+// The same for each fall's section, and the last section has their sums.
+pub fn expect_true_winter_report(falls: [SketchFall], report: Str) {
+  today = falls[0].yard
+  distances = distances_in(today)
+  start = today.piles.map(pile => Tally { letter: pile.letter, room: pile.room, held: pile.holds })
+  var old_piles = copy start, new_piles = copy start
+  var old_moves = List<List<Move>>(), new_moves = List<List<Move>>()
+
+  var rest = report.strip_prefix("Today\n") else panic("today has no heading")
+  for at, fall in falls {
+    heading = if at + 1 < falls.size { "\n\nFall {at + 1}\n" } else { "\n\nWinter\n" }
+    (section, some(later)) = rest.cut_text(heading) else panic("a heading is missing")
+    rest = later
+    new_moves.push(read_section(fall, distances, section, edit new_piles))
+    old_moves.push(nearest_pile_fall(fall, distances, edit old_piles))
+  }
+
+  for at, fall in falls {
+    for pile in start {
+      if is_hauled_past(pile.letter, fall.yard, distances, new_moves[at]) {
+        expect one_more_overfills(pile, falls, new_moves, at)
+      }
+    }
+  }
+
+  var rows: List<Text> = ["Units Room Old New Melted Left"]
+  for at, pile in new_piles {
+    before = "Pile {pile.letter} {start[at].room} {old_piles[at].piled}"
+    rows.push("{before} {pile.piled} {pile.melted} {pile.room}")
+  }
+
+  old_hauled = old_moves.sum(moves => units_to(truck, moves))
+  new_hauled = new_moves.sum(moves => units_to(truck, moves))
+  snow = falls.sum(fall => fall.yard.snow.values().sum())
+  rows += ["Hauled {old_hauled} {new_hauled}", "All snow {snow} {snow}", ""]
+  rows += cost_rows(
+    winter_costs(falls, distances, old_moves),
+    winter_costs(falls, distances, new_moves),
+  )
+  expect cells(rest) == rows
+}
+
+fn read_section(
+  fall: SketchFall,
+  distances: Distances,
+  section: Str,
+  edit piles: List<Tally>,
+) -> List<Move> {
+  parts = section.split_text("\n\n").list()
+  moves = read_moves(fall.yard, distances, parts)
+
+  var rows: List<Text> = ["Units Room New Left"]
+  for edit pile in piles {
+    load = units_to(pile.letter, moves)
+    pile.thaw(fall.thaw)
+    expect load <= pile.room
+    rows.push("Pile {pile.letter} {pile.room} {load} {pile.room - load}")
+    pile.add(load)
+  }
+
+  rows += ["Hauled {units_to(truck, moves)}", "All snow {fall.yard.snow.values().sum()}"]
+  expect cells(parts[parts.size - 2]) == rows
+
+  (pushing, hauling) = costs(fall.yard, distances, moves)
+  expect cells(parts[parts.size - 1])
+    == ["Cost New", "Pushing {pushing}", "Hauling {hauling}", "Total {pushing + hauling}"]
+  moves
+}
+
+fn nearest_pile_fall(
+  fall: SketchFall,
+  distances: Distances,
+  edit piles: List<Tally>,
+) -> List<Move> {
+  var yard = copy fall.yard
+  for at in 0..piles.size {
+    piles[at].thaw(fall.thaw)
+    yard.piles[at].room = piles[at].room
+  }
+
+  moves = nearest_pile_moves(yard, distances)
+  for edit pile in piles { pile.add(units_to(pile.letter, moves)) }
+
+  moves
+}
+
+fn one_more_overfills(
+  start: Tally,
+  falls: [SketchFall],
+  moves: [List<Move>],
+  extra_at: Int,
+) -> Bool {
+  var pile = copy start
+  for at, fall in falls {
+    pile.thaw(fall.thaw)
+    pile.add(units_to(pile.letter, moves[at]))
+    if at == extra_at { pile.add(1) }
+    if pile.room < 0 { return true }
+  }
+
+  false
+}
+
+fn winter_costs(falls: [SketchFall], distances: Distances, moves: [List<Move>]) -> (i128, i128) {
+  var total = (i128(0), i128(0))
+  for at, fall in falls {
+    (pushing, hauling) = costs(fall.yard, distances, moves[at])
+    total = (total.0 + pushing, total.1 + hauling)
+  }
+
+  total
+}
+
+fn distances_in(sketch: Sketch) -> Distances {
+  Map.of(sketch.piles, pile => (pile.letter, sketch.steps_to(pile.spot)))
+}
+
+// `parts` has the map, the legend, any list, and the two tables.
+fn read_moves(sketch: Sketch, distances: Distances, parts: [Str]) -> List<Move> {
+  expect parts.size is 4 | 5
+  notes = if parts.size == 5 { read_notes(parts[2]) } else { [] }
+  moves = read_plan(sketch, read_map(parts[0]), notes)
+  expect_cleared(sketch, distances, moves)
+  moves
 }
 
 // Places each symbol by its row's number and by the ruler above it.
@@ -93,7 +233,7 @@ fn read_plan(sketch: Sketch, symbols: Map<Spot, Char>, notes: [Move]) -> List<Mo
   moves
 }
 
-fn expect_rules_kept(sketch: Sketch, distances: Distances, moves: [Move]) {
+fn expect_cleared(sketch: Sketch, distances: Distances, moves: [Move]) {
   var left = copy sketch.snow
   for move in moves {
     expect move.units > 0 and left.has(move.from)
@@ -102,15 +242,22 @@ fn expect_rules_kept(sketch: Sketch, distances: Distances, moves: [Move]) {
   }
 
   expect left.all((_, units) => units == 0)
+}
 
-  hauls = moves.filter(move => move.to == truck)
+fn expect_piles_used_well(sketch: Sketch, distances: Distances, moves: [Move]) {
   for pile in sketch.piles {
     load = units_to(pile.letter, moves)
     expect load <= pile.room
-    expect load == pile.room or not hauls.any(haul => {
-      steps(distances, haul.from, pile.letter) is some(push) and push <= sketch.truck_price
-    })
+    expect load == pile.room or not is_hauled_past(pile.letter, sketch, distances, moves)
   }
+}
+
+fn is_hauled_past(letter: Char, sketch: Sketch, distances: Distances, moves: [Move]) -> Bool {
+  moves.any(move => {
+    move.to == truck
+      and steps(distances, move.from, letter) is some(push)
+      and push <= sketch.truck_price
+  })
 }
 
 fn nearest_pile_moves(sketch: Sketch, distances: Distances) -> List<Move> {
@@ -146,14 +293,9 @@ fn units_rows(sketch: Sketch, old_moves: [Move], new_moves: [Move]) -> List<Text
   rows
 }
 
-fn cost_rows(
-  sketch: Sketch,
-  distances: Distances,
-  old_moves: [Move],
-  new_moves: [Move],
-) -> List<Text> {
-  (old_pushing, old_hauling) = costs(sketch, distances, old_moves)
-  (new_pushing, new_hauling) = costs(sketch, distances, new_moves)
+fn cost_rows(old_costs: (i128, i128), new_costs: (i128, i128)) -> List<Text> {
+  (old_pushing, old_hauling) = old_costs
+  (new_pushing, new_hauling) = new_costs
   saved = old_pushing + old_hauling - new_pushing - new_hauling
   expect saved >= 0
 

@@ -3,7 +3,7 @@ import random
 
 // Rows and columns count from 1, as they do in a yard file.
 pub data Spot { row: Int, column: Int }
-pub data SketchPile { letter: Char, spot: Spot, room: Int }
+pub data SketchPile { letter: Char, spot: Spot, room: Int, holds: Int = 0 }
 
 // `ground` and `snow` have every spot, in reading order. The piles are in letter order.
 pub data Sketch {
@@ -69,11 +69,50 @@ pub fn Sketch.file(self) -> Text {
     place = "at {spot.row} {spot.column}"
     if units > digit { statements.add("snow {units - digit} {place}\n") }
     if @pile_at(spot) is some(pile) {
-      statements.add("pile {pile.letter} {place} room {pile.room}\n")
+      holds = if pile.holds > 0 { " holds {pile.holds}" } else { "" }
+      statements.add("pile {pile.letter} {place} room {pile.room}{holds}\n")
     }
   }
 
   "{map}{statements}truck {@truck_price}\n"
+}
+
+// `yard` has this fall's snow and price, and `lines` is its part of the yard file.
+pub data SketchFall { thaw: Int, yard: Sketch, lines: Text }
+
+// Today, and then at least one fall.
+pub fn random_falls(seed: u64, longest_side: Size, most_snow: Size) -> List<SketchFall> {
+  var rng = random.new(seed +% 2), today = random_sketch(seed, longest_side, most_snow)
+  for edit pile in today.piles {
+    pile.holds = rng.below(min(most_snow, 1_000_000_000 - pile.room) + 1)
+  }
+
+  var falls: List<SketchFall> = [SketchFall { thaw: 0, yard: today, lines: today.file() }]
+  for before in 0..1 + rng.below(5) {
+    falls.push(next_fall(edit rng, falls[before].yard, most_snow))
+  }
+
+  falls
+}
+
+fn next_fall(edit rng: random.Rng, take before: Sketch, most_snow: Size) -> SketchFall {
+  depth = rng.below(most_snow / 2 + 1)
+  thaw = rng.below(2) * rng.below(most_snow + 1)
+  var yard = before
+  var lines = if thaw > 0 { "fall {depth} after thaw {thaw}\n" } else { "fall {depth}\n" }
+  if rng.below(2) == 0 {
+    yard.truck_price = rng.below(20)
+    lines.add("truck {yard.truck_price}\n")
+  }
+
+  for spot, symbol in yard.ground {
+    if symbol == '#' { continue }
+    drift = if rng.below(8) == 0 { rng.below(most_snow / 2 + 1) } else { 0 }
+    if drift > 0 { lines.add("snow {drift} at {spot.row} {spot.column}\n") }
+    yard.snow[spot] = if yard.pile_at(spot) is none { depth + drift } else { drift }
+  }
+
+  SketchFall { thaw, yard, lines }
 }
 
 pub fn Sketch.snow_at(self, spot: Spot) -> Int { @snow.get(spot) else panic("off the map") }
