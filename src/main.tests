@@ -51,6 +51,33 @@ test "a pile's leftover room is the new plan's" {
     .contains("Pile B       5    5    4     1\n")
 }
 
+// Many plans are equally good here. This is the one that was printed before there were winters.
+test "without a fall, ties are settled as they always were" {
+  text = """
+    2.2.2
+    22222
+    2.2.2
+    pile A at 1 2 room 4
+    pile B at 1 4 room 5
+    pile C at 3 2 room 3
+    pile D at 3 4 room 6
+    truck 3
+    """
+  expected = """
+       1       5
+    1  a A + B b
+    2  ^ + d b ^
+    3  c C d D d
+
+    A pile   a to pile A   ^ hauled   + split   # obstacle   = exit   @ drain
+
+    Row 1, column 3: 1 to A, 1 to B
+    Row 2, column 2: 1 to A, 1 to C
+
+    """
+  expect report(yard_file.parse(text)).cut_text("\nUnits").0 == expected
+}
+
 fn report_on(sketch: Sketch) -> Text { report(yard_file.parse(sketch.file())) }
 
 test "a random yard's report reads back as one valid plan" (seed: u64) {
