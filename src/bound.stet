@@ -225,9 +225,129 @@ spec fn tolls_paid(split: Split, tolls: [Size], count: Int) -> Int {
   range_list(0, count).sum(pile => toll(tolls, pile) * sent(split, pile))
 }
 
+spec fn takings(plans: [Plan], tolls: [List<Size>], fall: Int, pile: Int) -> Int {
+  plan = plans.get(fall) else return 0
+  toll(tolls_at(tolls, fall), pile) * load(plan, pile)
+}
+
+spec fn paid_at(plans: [Plan], tolls: [List<Size>], fall: Int, pile_count: Int) -> Int {
+  range_list(0, pile_count).sum(pile => takings(plans, tolls, fall, pile))
+}
+
+spec fn collected_by(plans: [Plan], tolls: [List<Size>], pile: Int, fall_count: Int) -> Int {
+  range_list(0, fall_count).sum(fall => takings(plans, tolls, fall, pile))
+}
+
 proof fn no_plan_beats_the_tolls(winter: Winter, plans: [Plan], tolls: [List<Size>]) {
   require is_valid(winter, plans)
   claim winter_fares(winter, tolls) - full_tolls(winter, tolls) <= total_cost(winter, plans)
+
+  falls = range_list(0, winter.jobs.size)
+  piles = range_list(0, winter.piles.size)
+  falls_pay_their_fares(winter, plans, tolls, winter.jobs.size)
+
+  // What the falls pay in tolls is what the piles collect, and no pile collects more than its
+  // limit.
+  sum_by_rows_or_columns(
+    falls,
+    piles,
+    (fall, pile) => takings(plans, tolls, fall, pile),
+    fall => paid_at(plans, tolls, fall, winter.piles.size),
+    pile => collected_by(plans, tolls, pile, winter.jobs.size),
+  )
+  prove every pile in 0..winter.piles.size {
+    collected_by(plans, tolls, pile, winter.jobs.size) <= pile_limit(winter, tolls, pile)
+  } by {
+    pile_keeps_its_limit(winter.piles[pile], winter.thaws, plans, tolls, pile)
+  }
+
+  sum_le(
+    piles,
+    pile => collected_by(plans, tolls, pile, winter.jobs.size),
+    pile => pile_limit(winter, tolls, pile),
+  )
+}
+
+proof fn pile_keeps_its_limit(
+  pile: Pile,
+  thaws: [Amount],
+  plans: [Plan],
+  tolls: [List<Size>],
+  number: Int,
+) {
+  require terms.fits(pile, thaws, loads_on(plans, number))
+  claim collected_by(plans, tolls, number, plans.size)
+    <= toll_limit(pile, thaws, tolls, number, plans.size)
+
+  if plans.size > 0 {
+    last = plans.size - 1
+    limit_covers_the_room(pile, thaws, plans, tolls, number, last)
+    prove load(plans[last], number) <= room_at(pile, thaws, loads_on(plans, number), last)
+    prove takings(plans, tolls, last, number)
+      <= toll(tolls_at(tolls, last), number) * room_at(pile, thaws, loads_on(plans, number), last)
+  }
+}
+
+// The limit covers what a pile has collected before a fall, and a toll on all the room that it has
+// then.
+proof fn limit_covers_the_room(
+  pile: Pile,
+  thaws: [Amount],
+  plans: [Plan],
+  tolls: [List<Size>],
+  number: Int,
+  fall: Int,
+) {
+  require terms.fits(pile, thaws, loads_on(plans, number)), 0 <= fall < plans.size
+  claim collected_by(plans, tolls, number, fall)
+      + toll(tolls_at(tolls, fall), number) * room_at(pile, thaws, loads_on(plans, number), fall)
+    <= toll_limit(pile, thaws, tolls, number, fall + 1)
+
+  if fall > 0 {
+    limit_covers_the_room(pile, thaws, plans, tolls, number, fall - 1)
+    loads = loads_on(plans, number)
+    prove loads[fall - 1] == load(plans[fall - 1], number)
+    room_is_left_or_freed(
+      before: toll(tolls_at(tolls, fall - 1), number),
+      now: toll(tolls_at(tolls, fall), number),
+      left: room_at(pile, thaws, loads, fall - 1) - loads[fall - 1],
+      room: room_at(pile, thaws, loads, fall),
+      thaw: thaws.get(fall) else 0,
+      capacity: pile.room + pile.holds,
+    )
+  }
+}
+
+// `before` and `now` are the tolls on each side of a thaw.
+proof fn room_is_left_or_freed(
+  before: Int,
+  now: Int,
+  left: Int,
+  room: Int,
+  thaw: Int,
+  capacity: Int,
+) {
+  require before >= 0, now >= 0, left >= 0, room == min(left + thaw, capacity)
+  claim now * room
+    <= before * left + min(now, before) * min(thaw, capacity) + (now - min(now, before)) * capacity
+
+  kept = min(now, before)
+  prove kept * room <= kept * (left + min(thaw, capacity))
+  prove (now - kept) * room <= (now - kept) * capacity
+  prove kept * left <= before * left
+}
+
+proof fn falls_pay_their_fares(winter: Winter, plans: [Plan], tolls: [List<Size>], count: Int) {
+  require is_valid(winter, plans), 0 <= count <= winter.jobs.size
+  claim range_list(0, count).sum(fall => fall_fares(winter, tolls, fall))
+    <= range_list(0, count).sum(fall => terms.fall_cost(winter, plans, fall))
+      + range_list(0, count).sum(fall => paid_at(plans, tolls, fall, winter.piles.size))
+
+  if count > 0 {
+    last = count - 1
+    falls_pay_their_fares(winter, plans, tolls, last)
+    fall_pays_its_fares(winter.jobs[last], plans[last], tolls_at(tolls, last), winter.piles.size)
+  }
 }
 
 proof fn fall_pays_its_fares(job: Job, plan: Plan, tolls: [Size], pile_count: Size) {
