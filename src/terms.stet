@@ -205,6 +205,50 @@ pub proof fn totals_account_for_all_snow(job: Job, plan: Plan, pile_count: Size)
   )
 }
 
+// A pile never holds less than nothing or more than its capacity. A thaw adds no snow, and melts no
+// more than its own units or than is there.
+pub proof fn only_piled_snow_melts(winter: Winter, plans: [Plan], number: Size, fall: Size) {
+  require is_valid(winter, plans), number < winter.piles.size, fall <= plans.size
+
+  spec pile = winter.piles[number]
+  spec before = held(pile, winter.thaws, loads_on(plans, number), fall)
+  spec after = after_thaw(before, winter.thaws, fall)
+  claim 0 <= after <= before <= pile.room + pile.holds
+  claim before - after <= (winter.thaws.get(fall) else 0)
+
+  if fall > 0 { only_piled_snow_melts(winter, plans, number, fall - 1) }
+}
+
+// However warm it was earlier, a run of falls gets only one pileful and what thaws during that run.
+pub proof fn thaw_is_not_saved_up(
+  pile: Pile,
+  thaws: [Amount],
+  loads: [Int],
+  first: Size,
+  last: Size,
+) {
+  require fits(pile, thaws, loads), first <= last < loads.size, thaws.size == loads.size
+  claim loads[first..last + 1].sum() <= pile.room + pile.holds + thaws[first + 1..last + 1].sum()
+
+  snow_stays_until_it_melts(pile, thaws, loads, first, last)
+}
+
+proof fn snow_stays_until_it_melts(
+  pile: Pile,
+  thaws: [Amount],
+  loads: [Int],
+  first: Size,
+  last: Size,
+) {
+  require first <= last < loads.size, thaws.size == loads.size
+  claim loads[first..last + 1].sum() - thaws[first + 1..last + 1].sum()
+    <= held(pile, thaws, loads, last + 1)
+
+  if last > first {
+    snow_stays_until_it_melts(pile, thaws, loads, first, last - 1)
+  }
+}
+
 // Whatever a plan pushes has a way to its pile around the obstacles, of the length that's paid for.
 pub proof fn no_push_crosses_an_obstacle(courtyard: Yard, job: Job, plan: Plan) {
   require is_job_for(courtyard, job.truck_price, job), clears_all(job, plan)
