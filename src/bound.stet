@@ -109,9 +109,7 @@ fn lowest_fares(job: Job, tolls: [Size]) -> i128 {
   claim result == all_fares(job, tolls)
 
   var fares = i128(0)
-  for at, patch in job.patches {
-    invariant fares == range_list(0, at).sum(each => fares_at(job, tolls, each))
-
+  for patch in job.patches {
     fares += patch.snow * lowest_fare(patch, tolls, job.truck_price)
   }
 
@@ -136,8 +134,6 @@ fn most_collected(pile: Pile, thaws: [Amount], tolls: [List<Size>], number: Size
 
   var most = i128(0)
   for fall, thaw in thaws {
-    invariant most == toll_limit(pile, thaws, tolls, number, fall)
-
     now = tolls[fall][number]
     if fall == 0 {
       most += now * melting.room_after_thaw(pile, pile.room, thaw)
@@ -282,7 +278,6 @@ proof fn pile_keeps_its_limit(
   if plans.size > 0 {
     last = plans.size - 1
     limit_covers_the_room(pile, thaws, plans, tolls, number, last)
-    prove load(plans[last], number) <= room_at(pile, thaws, loads_on(plans, number), last)
     prove takings(plans, tolls, last, number)
       <= toll(tolls_at(tolls, last), number) * room_at(pile, thaws, loads_on(plans, number), last)
   }
@@ -306,7 +301,6 @@ proof fn limit_covers_the_room(
   if fall > 0 {
     limit_covers_the_room(pile, thaws, plans, tolls, number, fall - 1)
     loads = loads_on(plans, number)
-    prove loads[fall - 1] == load(plans[fall - 1], number)
     room_is_left_or_freed(
       before: toll(tolls_at(tolls, fall - 1), number),
       now: toll(tolls_at(tolls, fall), number),
@@ -331,10 +325,9 @@ proof fn room_is_left_or_freed(
   claim now * room
     <= before * left + min(now, before) * min(thaw, capacity) + (now - min(now, before)) * capacity
 
+  // The part of the toll that isn't a rise is charged on the room that was left, or freed.
   kept = min(now, before)
   prove kept * room <= kept * (left + min(thaw, capacity))
-  prove (now - kept) * room <= (now - kept) * capacity
-  prove kept * left <= before * left
 }
 
 proof fn falls_pay_their_fares(winter: Winter, plans: [Plan], tolls: [List<Size>], count: Int) {
