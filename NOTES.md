@@ -35,6 +35,7 @@ None.
   it, and its indentation. Within a statement, it's a pile after a fall, a wrong form, a second
   price or a 201st fall, and then its values. A missing price for today is last.
 - A `snow` line may put a fall's snow on a pile's own square, as it may today's.
+- The messages for an unknown line and a misshapen pile line don't mention `fall` or `holds`.
 - `fall 0` counts as a fall, and gets its section. Today isn't one of the 200.
 - A line that begins with a letter is a statement, so between two rows it's a gap, even if it was
   meant as a row.

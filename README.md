@@ -1,6 +1,6 @@
 # Where the Snow Goes
 
-Plans which pile each patch of a courtyard's snow is pushed to, and what's left for the truck. The caretakers' old C module, in old/, measures the pushing distances and sends each patch to the nearest pile with room. This command keeps those distances, assigns all the patches together by minimum-cost flow, and shows what that saves.
+Plans which pile each patch of a courtyard's snow is pushed to, and what's left for the truck. The caretakers' old C module, in old/, measures the pushing distances and sends each patch to the nearest pile with room. This command keeps those distances, assigns all the patches together by minimum-cost flow, and shows what that saves. It can also plan a whole [winter](#winters) of falls and thaws.
 
 ## Running it
 You need Stet and a C compiler. Keep the folder main.foreign beside the program.
@@ -73,40 +73,122 @@ The exit code is 1 for a mistake in the yard file, 2 for a wrong option, a file 
 | Line | Meaning |
 |-|-|
 | A row of the map | `.` is bare paving, a digit is paving with that many units of snow, `#` is an obstacle, `=` an exit and `@` a drain. All rows are the same width. |
-| `pile LETTER at ROW COLUMN room UNITS` | A pile, from A to Z, with its remaining capacity. |
+| `pile LETTER at ROW COLUMN room UNITS` | A pile, from A to Z, with its remaining capacity. The line may end with `holds UNITS`, the snow that's already in it, which is otherwise 0. The two add up to at most 1000000000. |
 | `snow UNITS at ROW COLUMN` | Adds snow to a square, for a deep drift, an exit or a drain. |
 | `truck PRICE` | The cost of hauling one unit from anywhere. This line is required. |
+| `fall DEPTH`, or `fall DEPTH after thaw UNITS` | Begins the next snowfall of a [winter](#winters). |
 
 A map is read as it's drawn, so a file is refused at the first row that breaks one of these rules:
 
 - The rows stand on consecutive lines. Blank lines, comments and statements may come before and after the map, but not between its rows.
 - Every row has the same indentation as the first, character for character, so a tab never equals spaces. An indented map still starts at column 1, and a row may end in spaces or a comment. Draw ground outside the yard with `#`.
 
-Pushing one unit one square up, down, left or right costs 1. At a price no lower than the longest push, the truck only takes snow that has nowhere else to go. At a lower price, it also takes snow wherever that makes the plan cheaper.
+Pushing one unit one square up, down, left or right costs 1. In a file with no `fall` line, at a price no lower than the longest push, the truck only takes snow that has nowhere else to go. At a lower price, it also takes snow wherever that makes the plan cheaper.
 
 Rows and columns count from 1, at the top left. Numbers are whole, from 0 to 1000000000. `//` begins a comment. Lines end with LF or CR LF, and a file with any other line break inside a line is refused.
 
 A yard of 200 by 200 squares with 26 piles takes about 2 seconds. One of 500 by 500 takes about 10 seconds and 900 MB if every square has snow, and one of 1000 by 1000 about 35 seconds and 3.5 GB.
 
+## Winters
+Planning one snowfall at a time fills the handy corners early. If the file gives the falls and thaws that you expect, they're all planned together with today's snow.
+
+- `fall DEPTH` puts DEPTH units on every square, exits and drains included, except obstacles and the piles' own squares. There may be up to 200 falls, and the piles come before the first.
+- With `after thaw UNITS`, each pile first loses UNITS, or all that it holds if that's less, and gains that much room. Unused thaw isn't carried forward. The snow that a pile `holds` at the start can melt, but never moves, and isn't counted in All snow.
+- The map's digits, wherever the map stands, and the `snow` and `truck` lines before the first `fall`, are today's. Today's price is required.
+- A later `snow` line adds to the fall above it. A later `truck` line, at most one for each fall, sets the price from that fall on.
+
+Each fall is all piled or hauled before the next thaw or fall, and piled snow stays until it melts. The old plan applies the nearest-pile rule to each fall in turn, with its own piles and the same thaws. The new plan is the cheapest for the whole winter, and among those, one that hauls the least. It may pass over a pile with room, even for the truck, to keep that room for later, so a single fall may cost more.
+
+This is yards/winter.txt:
+
+```text
+// A passage with one small pile. The truck will be dearer at the next fall.
+..4=
+pile A at 1 1 room 5 holds 3
+truck 10
+
+fall 2 after thaw 2
+truck 50
+```
+
+The new plan hauls 3 of today's units while the truck is cheap, and so has room for all of the next fall:
+
+```text
+Today
+   1
+1  A . + =
+
+A pile   a to pile A   ^ hauled   + split   # obstacle   = exit   @ drain
+
+Row 1, column 3: 1 to A, 3 hauled
+
+Units     Room  New  Left
+Pile A       5    1     4
+Hauled            3
+All snow          4
+
+Cost     New
+Pushing    2
+Hauling   30
+Total     32
+
+Fall 1
+   1
+1  A a a =
+
+A pile   a to pile A   ^ hauled   + split   # obstacle   = exit   @ drain
+
+Row 1, column 4: 2 to A
+
+Units     Room  New  Left
+Pile A       6    6     0
+Hauled            0
+All snow          6
+
+Cost     New
+Pushing   12
+Hauling    0
+Total     12
+
+Winter
+Units     Room  Old  New  Melted  Left
+Pile A       5    7    7       2     0
+Hauled            3    3
+All snow         10   10
+
+Cost     Old  New
+Pushing   12   14
+Hauling  150   30
+Total    162   44
+Saved         118
+```
+
+In each fall's section, Room is what the pile has under the new plan, after the thaw. Winter sums the sections. Its Room is the pile line's, Melted is what the pile lost under the new plan, and Left is its room after the last fall.
+
+A yard of 30 by 30 with 8 piles and 30 falls takes about 2 seconds, or up to 6 if the price keeps changing. With 200 falls it takes up to a minute. Memory grows with the snowy squares of all the falls together, by about 1.4 KB for each with 8 piles, and 3.5 KB with 26.
+
 ## What's proved
-The proofs start from the yard and the price as they were read, and stop at the plans that are handed over for printing. Reading the file and printing the report are only tested.
+The proofs start from the yard, the falls, the thaws and the prices as they were read, and stop at the plans that are handed over for printing. Reading the file and printing the report are only tested.
 
 - No pile sits on an exit, a drain or an obstacle, no two piles share a letter or a square, and no snow lies on an obstacle.
 - Snow or a pile that's added to a yard lands on the square that it was given, and changes nothing else. It's refused only if it breaks one of those rules or the limit on a square's snow.
-- The plans are checked against each square's own snow, each pile's remaining capacity and the truck's price, as they were read. The plan that's handed over to be drawn is the new one, for that yard, and the totals are given that yard's piles.
+- A fresh fall has its depth on every square but the obstacles and the piles' own, and none of the earlier snow.
+- The plans are checked against each fall's own snow, thaw and price, and each pile's room and what it holds, as they were read. Any map that's drawn is handed one fall's snow and the new plan for that fall, and the totals are given that yard's piles.
 
 ## What's checked on every run
 The C module and the flow solver aren't proved, so their answers are checked, and the program panics sooner than print a report from one that fails. It's proved that answers which pass keep these rules:
 
 - Each patch has its own distance to each pile, which is the length of a shortest way around the obstacles. A pile counts as out of reach only if there's no way to it. Right distances always pass this check.
-- In both plans, every patch's snow is piled or hauled, in whole units, and the totals add up to all the snow.
-- In both plans, no pile gets more than it has room for, and every push has a way around the obstacles, of the length that it's charged for.
-- The old plan follows the nearest-pile rule: in reading order, no patch passes over a pile that has room, for a farther one or for the truck.
-- The new plan costs no more than the old one, or than any other plan that keeps these rules.
-- The new plan hauls nothing that a pile with room left would take for the same cost or less.
+- In both plans, every patch of every fall is piled or hauled, in whole units, and each fall's totals add up to all its snow.
+- In both plans, no pile ever gets more than it then has room for, and every push has a way around the obstacles, of the length that it's charged for.
+- Only snow that's in a pile melts, and no more than the thaw. However warm it was earlier, a run of falls puts no more on a pile than it can hold, plus the thaws between them.
+- The old plan follows the nearest-pile rule: at each fall, in reading order, no patch passes over a pile that has room, for a farther one or for the truck.
+- Over the whole winter, the new plan costs no more than the old one, or than any other plan that keeps these rules.
+- The new plan hauls nothing that a pile would take for the same cost or less, without overfilling then or later.
 
 ## What's only tested
 - That the C module's and the solver's answers pass those checks, so that there is a report. The distances are also compared with a plain search, on random yards of up to 30 by 30, and the old plan with a plain version of its rule.
-- That the new plan hauls the least among equally cheap plans.
+- That the new plan hauls the least among equally cheap plans. Small winters are compared with trying every destination for every unit.
+- That a file with no `fall` line gets the report that it always did, on a few fixed yards, one of them full of ties.
 - That a map is read as it's drawn, or refused. Random files get uneven indentation and lines between their rows, and in any that's accepted, each square must be where an editor shows its symbol.
-- Reading the yard file and printing the report. Comments, line endings, the whole map's indentation and blank lines around it are varied at random, to see that they change nothing. Random yards are written out as files, and their reports are read back to see that the map, the list, the totals and the costs all describe one valid plan for that file. On a yard of 200 by 200, the map and the list are added up and compared with the totals.
+- Reading the yard file and printing the report. Comments, line endings, the whole map's indentation and blank lines around it are varied at random, to see that they change nothing. Random yards and winters are written out as files, and their reports are read back to see that the map, the list, the totals and the costs all describe one valid plan for that file. On a yard of 200 by 200, the map and the list are added up and compared with the totals. On winters of 30 and 200 falls, each pile's room and melted snow are followed through the sections.
