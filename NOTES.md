@@ -1,14 +1,18 @@
 # Notes
 
 ## Open questions
-None.
+- Should a `snow` line and a `parked` line for the same square and fall depend on their order? The
+  ticket gives this for piles, but not for snow. For now, a `snow` line after the `parked` line gets
+  `snow can't lie on an obstacle`, since the square counts as one. Before it, the line is accepted,
+  and its snow is left out like a digit's or a fall's, since there's nothing to clear there.
 
 ## Rules that must always hold
 1. Every unit of snow is either piled or hauled, before the next thaw or fall. None is lost, invented
-   or cut into fractions.
+   or cut into fractions. A square has no snow to clear while something is parked on it.
 2. At no time does a pile get more snow than it then has room for.
 3. No pile sits on an exit or a drain.
-4. Snow is never pushed through an obstacle.
+4. In neither plan is snow pushed through an obstacle, or across a square while something is parked
+   on it.
 5. Over the whole winter, the new plan never costs more than the old one, or than any other plan that
    keeps these rules. A single fall may cost more.
 6. We never pay for a truck when a pile would take the snow for the same cost or less, without
@@ -19,13 +23,17 @@ None.
    by side, or one directly above the other, in the file.
 9. Only snow that's in a pile can melt, and unused thaw isn't carried forward. Piled snow never
    moves.
-10. A file without a `fall` line gets exactly the report that it got before there were winters, even
-    where several plans are equally good.
+10. A file without a `parked` line gets exactly the report that it got before there was parking, and
+    without a `fall` line too, the one from before there were winters. That holds even where several
+    plans are equally good.
+11. What's parked at one fall blocks no other fall.
 
 ## Other rules
 - A file is refused, with the line's number, if it puts a pile on an exit, a drain, an obstacle or
   another pile, uses a letter twice, puts snow on an obstacle or prices the truck twice for one
   fall.
+- A file is also refused if it parks over a pile, and the earliest such letter is named. A pile on a
+  square that an earlier line has parked on is refused as being on an obstacle, whatever is under it.
 - A pile may stand next to an exit or a drain.
 - A square holds at most 1000000000 units in each fall, since the flow solver counts in 32 bits.
 - Snow that's walled off from every pile is hauled at the usual price.
@@ -33,9 +41,9 @@ None.
 - Only one mistake is reported. A forbidden line break comes first, then the map's earliest faulty
   row, then the statements. Within a row, the order is a wrong symbol, a wrong width, a gap before
   it, and its indentation. Within a statement, it's a pile after a fall, a wrong form, a second
-  price or a 201st fall, and then its values. A missing price for today is last.
+  price or a 201st fall, and then its values. In a `parked` line, those are the first corner, the
+  second, and then any pile under it. A missing price for today is last.
 - A `snow` line may put a fall's snow on a pile's own square, as it may today's.
-- The messages for an unknown line and a misshapen pile line don't mention `fall` or `holds`.
 - `fall 0` counts as a fall, and gets its section. Today isn't one of the 200.
 - A line that begins with a letter is a statement, so between two rows it's a gap, even if it was
   meant as a row.
@@ -50,4 +58,4 @@ None.
   what doesn't fit on to the next nearest pile. It never looks at the truck's price.
 - A push may cross a pile's square, an exit or a drain.
 - The limits of 26 piles and 1000000000 units a square are enough, and so are the time and memory
-  that README.md gives.
+  that README.md gives. A winter's memory needs no limit.
