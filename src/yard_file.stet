@@ -80,7 +80,8 @@ fn Line.apply(self, edit drafts: List<Draft>) {
     ["fall", depth] => @add_fall(edit drafts, depth, thaw: "0")
     ["fall", depth, "after", "thaw", thaw] => @add_fall(edit drafts, depth, thaw)
     ["truck", ..] => fail @mistake("expected truck PRICE")
-    ["pile", ..] => fail @mistake("expected pile LETTER at ROW COLUMN room UNITS")
+    ["pile", ..] =>
+      fail @mistake("expected pile LETTER at ROW COLUMN room UNITS, and perhaps holds UNITS")
     ["snow", ..] => fail @mistake("expected snow UNITS at ROW COLUMN")
     ["fall", ..] => fail @mistake("expected fall DEPTH or fall DEPTH after thaw UNITS")
     else => fail @mistake("expected truck, pile, snow or a row of the map")

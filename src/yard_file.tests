@@ -159,7 +159,7 @@ test "the earliest faulty row is reported: its symbol, width, gap, then indent" 
     }
   }
 
-  messages.push("line 1: expected pile LETTER at ROW COLUMN room UNITS")
+  messages.push("line 1: expected pile LETTER at ROW COLUMN room UNITS, and perhaps holds UNITS")
   expect mistake_in(lines.join("\n")) == messages[0]
 }
 
@@ -186,6 +186,7 @@ test "mistakes in the truck's price" {
 }
 
 test "mistakes in piles and snow" {
+  form = "expected pile LETTER at ROW COLUMN room UNITS, and perhaps holds UNITS"
   (line, message) = each(
     ("pile B at 1 3 room 5", "a pile can't sit on an exit"),
     ("pile B at 1 4 room 5", "a pile can't sit on a drain"),
@@ -195,8 +196,8 @@ test "mistakes in piles and snow" {
     ("pile B at 2 1 room 5", "row 2, column 1 is off the map"),
     ("pile b at 1 2 room 5", "expected a letter from A to Z, not b"),
     ("pile BB at 1 2 room 5", "expected a letter from A to Z, not BB"),
-    ("pile B 1 2 5", "expected pile LETTER at ROW COLUMN room UNITS"),
-    ("pile B at 1 2 room 5 holds", "expected pile LETTER at ROW COLUMN room UNITS"),
+    ("pile B 1 2 5", form),
+    ("pile B at 1 2 room 5 holds", form),
     ("pile B at 1 2 room 5 holds -1", "expected a whole number from 0 to 1000000000, not -1"),
     ("pile B at 1 2 room 1 holds 1000000000", "room and holds add up to more than 1000000000"),
     ("snow 5 at 1 5", "snow can't lie on an obstacle"),
