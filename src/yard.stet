@@ -28,13 +28,18 @@ pub type Refusal =
   | too_deep
 
 // Squares are numbered from 0 in reading order. Piles are in the order of their letters.
+// `drawn` is the ground as the map has it, which all the falls share. `ground` is the same, but
+// with an obstacle wherever something is parked at this fall.
 pub type Yard {
   pub readonly width: Size,
+  pub readonly drawn: Frozen<List<Ground>>,
   pub readonly ground: List<Ground>,
   pub readonly snow: List<Amount>,
   pub readonly piles: List<Pile> = [],
 }
   claim @width > 0 and @ground.size % @width == 0 and @snow.size == @ground.size
+  claim @drawn.size == @ground.size
+  claim every square, ground in @ground { ground == @drawn.value[square] or ground is :obstacle }
   claim every square, units in @snow { units == 0 or @ground[square] is not :obstacle }
   // No pile sits on an exit or a drain.
   claim every pile in @piles { @ground.get(pile.square) is some(:paving) }
@@ -45,10 +50,10 @@ pub type Yard {
 
 pub fn Yard.new(width: Size, take ground: List<Ground>) -> Yard {
   require width > 0 and ground.size % width == 0
-  claim result.width == width and result.ground == old ground
+  claim result.width == width and result.drawn.value == old ground and result.ground == old ground
   claim result.piles.is_empty() and result.snow.all(units => units == 0)
 
-  Yard { width, snow: List.filled(ground.size, 0), ground }
+  Yard { width, drawn: Frozen.of(ground), snow: List.filled(ground.size, 0), ground }
 }
 
 // Rows and columns count from 1, at the top left.
@@ -82,21 +87,23 @@ pub fn Yard.patch_squares(self) -> List<Int> {
   squares
 }
 
-// The same yard with only a fresh fall on it, which misses the obstacles and the piles' squares.
+// The same yard with nothing parked and only a fresh fall on it, which misses the obstacles and the
+// piles' squares.
 pub fn Yard.with_fall(self, depth: Amount) -> Yard {
-  claim result.width == @width and result.ground == @ground and result.piles == @piles
+  claim result.width == @width and result.drawn == @drawn and result.piles == @piles
+  claim result.ground == @drawn.value
   claim every square, units in result.snow {
-    if @ground[square] is :obstacle or @piles.any(pile => pile.square == square) {
+    if result.ground[square] is :obstacle or @piles.any(pile => pile.square == square) {
       units == 0
     } else {
       units == depth
     }
   }
 
-  var snow = @ground.map(ground => if ground is :obstacle { Amount(0) } else { depth })
+  var snow = @drawn.value.map(ground => if ground is :obstacle { Amount(0) } else { depth })
   for pile in @piles { snow[pile.square] = 0 }
 
-  Yard { width: @width, ground: @ground, snow, piles: @piles }
+  Yard { width: @width, drawn: @drawn, ground: @drawn.value, snow, piles: @piles }
 }
 
 pub fn Yard.add_snow(edit self, square: Size, units: Amount) {
@@ -109,7 +116,7 @@ pub fn Yard.add_snow(edit self, square: Size, units: Amount) {
     @snow[at] == if succeeds and at == square { had + units } else { had }
   }
 
-  claim @width == old @width and @ground == old @ground and @piles == old @piles
+  claim identical(self, Yard { ..old self, snow: @snow })
 
   if @ground[square] is :obstacle { fail Refusal.snow_on_obstacle }
   @snow[square] = Amount.of(@snow[square] + units) else fail Refusal.too_deep
@@ -123,7 +130,7 @@ pub fn Yard.add_pile(edit self, pile: Pile) {
     == (@ground[pile.square] is :paving
       and (old @piles).all(other => other.letter != pile.letter and other.square != pile.square))
   claim if succeeds { is_permutation(@piles, old @piles + [pile]) } else { @piles == old @piles }
-  claim @width == old @width and @ground == old @ground and @snow == old @snow
+  claim identical(self, Yard { ..old self, piles: @piles })
 
   ground = @ground[pile.square]
   if ground is not :paving { fail Refusal.pile_on(ground) }
@@ -134,6 +141,28 @@ pub fn Yard.add_pile(edit self, pile: Pile) {
 
   @piles.insert(@piles.count(other => other.letter < pile.letter), pile)
 }
+
+// Turns the rectangle with these opposite corners into obstacles, which have no snow to clear.
+pub fn Yard.park(edit self, corner: Size, opposite: Size) {
+  require corner < @ground.size and opposite < @ground.size
+
+  (top, bottom) = in_order(corner / @width, opposite / @width)
+  (left, right) = in_order(corner % @width, opposite % @width)
+  for pile in @piles {
+    if top <= pile.square / @width <= bottom and left <= pile.square % @width <= right {
+      fail Refusal.square_taken(pile.letter)
+    }
+  }
+
+  for row in top..bottom + 1 {
+    for square in row * @width + left..row * @width + right + 1 {
+      @ground[square] = :obstacle
+      @snow[square] = 0
+    }
+  }
+}
+
+fn in_order(a: Int, b: Int) -> (Int, Int) { (min(a, b), max(a, b)) }
 
 pub fn Refusal.message(self) -> Text {
   match self {

@@ -40,6 +40,33 @@ test "a fall covers exits and drains, but not obstacles or piles, and leaves no 
   expect yard.with_fall(2).snow == [2, 0, 0, 2, 2, 2]
 }
 
+test "parking blocks a rectangle and drops its snow, whichever opposite corners name it" {
+  var yard = small_yard()
+  for square in [0, 1, 3, 4, 5] { yard.add_snow(square, 7) }
+
+  (corner, opposite) = each((1, 5), (5, 1), (2, 4), (4, 2))
+  yard.park(corner, opposite)
+  expect yard.ground == [:paving, :obstacle, :obstacle, :exit, :obstacle, :obstacle]
+  expect yard.snow == [7, 0, 0, 7, 0, 0]
+}
+
+test "parking over piles is refused with the earliest letter, and changes nothing" {
+  var yard = small_yard()
+  for (letter, square) in [('C', 0), ('B', 5), ('A', 1)] { yard.add_pile(pile(letter, square)) }
+
+  before = copy yard
+  expect yard.park(0, 5) fails :square_taken('A')
+  expect yard.park(2, 5) fails :square_taken('B')
+  expect yard.park(3, 0) fails :square_taken('C')
+  expect yard == before
+}
+
+test "at the next fall, nothing is parked any more" {
+  var yard = small_yard()
+  yard.park(0, 5)
+  expect yard.with_fall(2) == small_yard().with_fall(2)
+}
+
 test "rows and columns count from 1, and stay on the map" {
   yard = small_yard()
   expect yard.square_at(1, 1) == 0 and yard.square_at(2, 3) == 5
