@@ -3,7 +3,7 @@ import ./yard { Amount, Ground, Pile, Yard, max_amount }
 
 const max_falls = 200  // not counting today
 
-// `yard` has only this fall's snow on it, and `thaw` comes before that snow.
+// `yard` has only this fall's snow and parking on it, and `thaw` comes before that snow.
 pub data Fall { thaw: Amount, yard: Yard, truck_price: Amount }
 
 // Today's snow is fall 0. Every fall's yard has the piles as their lines gave them.
@@ -77,14 +77,21 @@ fn Line.apply(self, edit drafts: List<Draft>) {
       square = @square(courtyard, row, column)
       courtyard.add_snow(square, units) catch refusal { fail @mistake(refusal.message()) }
     }
+    ["parked", "from", row, column, "to", other_row, other_column] => {
+      edit courtyard = drafts[last].yard
+      corner = @square(courtyard, row, column)
+      opposite = @square(courtyard, other_row, other_column)
+      courtyard.park(corner, opposite) catch refusal { fail @mistake(refusal.message()) }
+    }
     ["fall", depth] => @add_fall(edit drafts, depth, thaw: "0")
     ["fall", depth, "after", "thaw", thaw] => @add_fall(edit drafts, depth, thaw)
     ["truck", ..] => fail @mistake("expected truck PRICE")
     ["pile", ..] =>
       fail @mistake("expected pile LETTER at ROW COLUMN room UNITS, and perhaps holds UNITS")
     ["snow", ..] => fail @mistake("expected snow UNITS at ROW COLUMN")
+    ["parked", ..] => fail @mistake("expected parked from ROW COLUMN to ROW COLUMN")
     ["fall", ..] => fail @mistake("expected fall DEPTH or fall DEPTH after thaw UNITS")
-    else => fail @mistake("expected truck, pile, snow or a row of the map")
+    else => fail @mistake("expected truck, pile, snow, fall, parked or a row of the map")
   }
 }
 

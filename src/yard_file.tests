@@ -130,7 +130,8 @@ test "mistakes in the map" {
   expect mistake_in("...\n\n..") == "line 3: this row is 2 wide, but the first is 3"
   expect mistake_in("12.\n\n  ..\ntruck 40\n") == "line 3: this row is 2 wide, but the first is 3"
   expect mistake_in(".ä.") == "line 1: 'ä' isn't one of . # = @ or a digit"
-  expect mistake_in("...\nA..") == "line 2: expected truck, pile, snow or a row of the map"
+  expect mistake_in("...\nA..")
+    == "line 2: expected truck, pile, snow, fall, parked or a row of the map"
 }
 
 data Faults { symbol: Bool, width: Bool, gap: Bool, indent: Bool }
@@ -246,6 +247,56 @@ test "mistakes in a winter" {
   expect mistake_in(".\nfall 1\ntruck 9") == "the truck needs a price, as in: truck 30"
 }
 
+fn picture_of(courtyard: Yard) -> Text {
+  courtyard.ground.map(ground => "{ground.symbol}").join("")
+}
+
+test "parking belongs to the fall above it, and the snow under it isn't kept for the next" {
+  file = parse("""
+    snow 5 at 1 3
+    parked from 1 2 to 1 3
+    .3=@#
+    pile A at 1 1 room 4
+    truck 9
+    fall 1
+    snow 6 at 1 2
+    parked from 1 5 to 1 4
+    parked from 1 3 to 1 4
+    fall 2
+    """)
+  expect file.falls.map(fall => picture_of(fall.yard)) == [".##@#", "..###", "..=@#"]
+  expect file.falls.map(fall => fall.yard.snow)
+    == [[0, 0, 0, 0, 0], [0, 7, 0, 0, 0], [0, 2, 2, 2, 0]]
+}
+
+test "mistakes in a parked line: its form, its first corner, its second, then a pile" {
+  form = "expected parked from ROW COLUMN to ROW COLUMN"
+  number = "expected a whole number from 0 to 1000000000, not"
+  (line, message) = each(
+    ("parked", form),
+    ("parked from x 1 to 9", form),
+    ("parked from 1 1 to 1 1 1", form),
+    ("parked from 1 1 until 1 1", form),
+    ("parked from a b to c d", "{number} a"),
+    ("parked from 9 -1 to c d", "{number} -1"),
+    ("parked from 0 1 to c d", "row 0, column 1 is off the map"),
+    ("parked from 1 1 to c d", "{number} c"),
+    ("parked from 1 1 to 1 1000000001", "{number} 1000000001"),
+    ("parked from 1 1 to 2 4", "row 2, column 4 is off the map"),
+    ("parked from 1 1 to 2 3", "pile A is already on that square"),
+    ("parked from 2 2 to 1 1", "pile B is already on that square"),
+  )
+  start = "...\n...\npile B at 1 1 room 5\npile A at 2 3 room 5\n{each("truck 9", "fall 1")}"
+  expect mistake_in("{start}\n{line}") == "line 6: {message}"
+}
+
+test "a square that's been parked on takes no pile or snow, whatever is under it" {
+  start = ".=@#\nparked from 1 1 to 1 4"
+  place = "at 1 {each(1..5)}"
+  expect mistake_in("{start}\npile A {place} room 5") == "line 3: a pile can't sit on an obstacle"
+  expect mistake_in("{start}\nsnow 1 {place}") == "line 3: snow can't lie on an obstacle"
+}
+
 test "a winter has today and up to 200 falls" {
   longest = ".\ntruck 9\n" + "fall 0\n".repeat(200)
   expect parse(longest).falls.size == 201
@@ -257,6 +308,7 @@ test "a damaged file is refused, or has its piles on paving" (position: u8, symb
   var symbols = each(
     ".3#\n=@9\ntruck 30 // each\npile A at 1 1 room 4\nsnow 12 at 2 1",
     ".3#\n=@9\ntruck 30\npile A at 1 1 room 4 holds 2\nfall 1 after thaw 3\ntruck 5\nfall 2",
+    ".3#\n=@9\ntruck 30\nparked from 1 2 to 2 3\npile A at 1 1 room 4\nfall 1\nparked from 2 1 to 2 2",
   ).char_list()
   index = Int(position) % symbols.size
   if symbol is some(other) { symbols[index] = other } else { symbols.truncate(index) }
