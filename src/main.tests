@@ -1,7 +1,7 @@
 // These tests run the real main, and the real C module, on a simulated machine.
 import server/scenarios { CommandResult, run_command, write_file }
 import ./read_back { expect_true_report, expect_true_winter_report }
-import ./sketches { Sketch, random_falls, random_sketch, sketch_of_size }
+import ./sketches { Sketch, random_falls, random_sketch, sketch_of_size, with_parking }
 
 // The old rule fills A from the first patch, so the second has a long push and needs the truck.
 const passage = """
@@ -87,6 +87,14 @@ test "a random yard's report reads back as one valid plan" (seed: u64) {
 
 test "a random winter's report reads back as one valid plan" (seed: u64) {
   falls = random_falls(seed, 8, each(12, 1_000_000_000))
+  text = falls.map(fall => fall.lines).join("")
+  expect_true_winter_report(falls, report(yard_file.parse(text)))
+}
+
+test "with parking, each fall's plans go around just what's parked at that fall" (seed: u64) {
+  falls = with_parking(random_falls(seed, 8, each(12, 1_000_000_000)), seed)
+  expect_true_report(falls[0].yard, report(yard_file.parse(falls[0].lines)))
+
   text = falls.map(fall => fall.lines).join("")
   expect_true_winter_report(falls, report(yard_file.parse(text)))
 }

@@ -43,7 +43,7 @@ fn Tally.add(edit self, units: Int) {
 // The same for each fall's section, and the last section has their sums.
 pub fn expect_true_winter_report(falls: [SketchFall], report: Str) {
   today = falls[0].yard
-  distances = distances_in(today)
+  distances = falls.map(fall => distances_in(fall.yard))
   start = today.piles.map(pile => Tally { letter: pile.letter, room: pile.room, held: pile.holds })
   var old_piles = copy start, new_piles = copy start
   var old_moves = List<List<Move>>(), new_moves = List<List<Move>>()
@@ -53,13 +53,13 @@ pub fn expect_true_winter_report(falls: [SketchFall], report: Str) {
     heading = if at + 1 < falls.size { "\n\nFall {at + 1}\n" } else { "\n\nWinter\n" }
     (section, some(later)) = rest.cut_text(heading) else panic("a heading is missing")
     rest = later
-    new_moves.push(read_section(fall, distances, section, edit new_piles))
-    old_moves.push(nearest_pile_fall(fall, distances, edit old_piles))
+    new_moves.push(read_section(fall, distances[at], section, edit new_piles))
+    old_moves.push(nearest_pile_fall(fall, distances[at], edit old_piles))
   }
 
   for at, fall in falls {
     for pile in start {
-      if is_hauled_past(pile.letter, fall.yard, distances, new_moves[at]) {
+      if is_hauled_past(pile.letter, fall.yard, distances[at], new_moves[at]) {
         expect one_more_overfills(pile, falls, new_moves, at)
       }
     }
@@ -143,10 +143,10 @@ fn one_more_overfills(
   false
 }
 
-fn winter_costs(falls: [SketchFall], distances: Distances, moves: [List<Move>]) -> (i128, i128) {
+fn winter_costs(falls: [SketchFall], distances: [Distances], moves: [List<Move>]) -> (i128, i128) {
   var total = (i128(0), i128(0))
   for at, fall in falls {
-    (pushing, hauling) = costs(fall.yard, distances, moves[at])
+    (pushing, hauling) = costs(fall.yard, distances[at], moves[at])
     total = (total.0 + pushing, total.1 + hauling)
   }
 

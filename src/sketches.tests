@@ -115,6 +115,32 @@ fn next_fall(edit rng: random.Rng, take before: Sketch, most_snow: Size) -> Sket
   SketchFall { thaw, yard, lines }
 }
 
+// The same falls, each with its own rectangles parked on it. Any that would cover a pile is left
+// out.
+pub fn with_parking(take falls: List<SketchFall>, seed: u64) -> List<SketchFall> {
+  var rng = random.new(seed +% 3)
+  for edit fall in falls {
+    spots = fall.yard.ground.keys()
+    for _ in 0..rng.below(8) {
+      (from, to) = (spots[rng.below(spots.size)], spots[rng.below(spots.size)])
+      covered = spots.filter(spot => {
+        is_between(spot.row, from.row, to.row) and is_between(spot.column, from.column, to.column)
+      })
+
+      if covered.any(spot => fall.yard.pile_at(spot) is not none) { continue }
+      fall.lines.add("parked from {from.row} {from.column} to {to.row} {to.column}\n")
+      for spot in covered {
+        fall.yard.ground[spot] = '#'
+        fall.yard.snow[spot] = 0
+      }
+    }
+  }
+
+  falls
+}
+
+fn is_between(number: Int, a: Int, b: Int) -> Bool { a <= number <= b or b <= number <= a }
+
 pub fn Sketch.snow_at(self, spot: Spot) -> Int { @snow.get(spot) else panic("off the map") }
 
 pub fn Sketch.pile_at(self, spot: Spot) -> SketchPile? {

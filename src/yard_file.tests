@@ -326,3 +326,15 @@ test "a large yard with a snow line for every square loses none of them" {
 
   expect parse(text).today().yard.snow == depths
 }
+
+test "a large yard with a parked line for every other square blocks just those" {
+  ground =
+    List.filled_by(300 * 300, square => if square % 2 == 0 { Ground.obstacle } else { :paving })
+  var text = "{".".repeat(300)}\n".repeat(300) + "truck 9\n"
+  for square in 0..ground.size by 2 {
+    place = "{square / 300 + 1} {square % 300 + 1}"
+    text.add("parked from {place} to {place}\n")
+  }
+
+  expect parse(text).today().yard.ground == ground
+}
