@@ -1,4 +1,5 @@
 // A courtyard: its ground, the snow on it, and the piles that can take more.
+import ./routes { Route }
 
 // The flow solver counts in 32 bits, and needs room to double a price.
 pub const max_amount = 1_000_000_000
@@ -146,6 +147,31 @@ pub fn Yard.add_pile(edit self, pile: Pile) {
 pub fn Yard.park(edit self, corner: Size, opposite: Size) {
   require corner < @ground.size and opposite < @ground.size
 
+  // Only a pile can refuse it, and it changes just the squares that it covers.
+  claim fails == @piles.any(pile => is_covered(@width, corner, opposite, pile.square))
+  claim every square, had in old @ground {
+    if succeeds and is_covered(@width, corner, opposite, square) {
+      @ground[square] is :obstacle and @snow[square] == 0
+    } else {
+      @ground[square] == had and @snow[square] == (old @snow)[square]
+    }
+  }
+
+  claim identical(self, Yard { ..old self, ground: @ground, snow: @snow })
+
+  // No push can cross what's parked, and it's gone at the next fall.
+  claim every route: Route {
+    every from: Int {
+      every to: Int {
+        if succeeds and route.leads(self, from, to) {
+          every square in route.squares { not is_covered(@width, corner, opposite, square) }
+        }
+      }
+    }
+  }
+
+  claim every depth: Amount { @with_fall(depth) == (old self).with_fall(depth) }
+
   (top, bottom) = in_order(corner / @width, opposite / @width)
   (left, right) = in_order(corner % @width, opposite % @width)
   for pile in @piles {
@@ -161,6 +187,15 @@ pub fn Yard.park(edit self, corner: Size, opposite: Size) {
     }
   }
 }
+
+// The square's row and its column both lie between those of the corners, inclusive.
+spec fn is_covered(width: Int, corner: Int, opposite: Int, square: Int) -> Bool {
+  width > 0
+    and is_between(square / width, corner / width, opposite / width)
+    and is_between(square % width, corner % width, opposite % width)
+}
+
+spec fn is_between(number: Int, a: Int, b: Int) -> Bool { a <= number <= b or b <= number <= a }
 
 fn in_order(a: Int, b: Int) -> (Int, Int) { (min(a, b), max(a, b)) }
 

@@ -58,6 +58,22 @@ pub fn parse(text: Str) -> YardFile {
 
 // A statement begins a fall, or adds to the last one.
 fn Line.apply(self, edit drafts: List<Draft>) {
+  // Nothing reaches back to an earlier fall, and a new fall starts with nothing parked.
+  claim every at, before in old drafts {
+    if at < drafts.size - 1 { drafts[at] == before }
+  }
+
+  claim if drafts.size > (old drafts).size {
+    drafts[drafts.size - 1].yard.ground == drafts[0].yard.drawn.value
+  }
+
+  // No line changes the map, or clears away what's been parked.
+  claim drafts.size >= (old drafts).size and every at, before in old drafts {
+    drafts[at].yard.drawn == before.yard.drawn and every square, ground in before.yard.ground {
+      if ground is :obstacle { drafts[at].yard.ground[square] is :obstacle }
+    }
+  }
+
   last = drafts.size - 1
   match @text.words().list() {
     ["truck", amount] => {
