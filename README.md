@@ -77,6 +77,7 @@ The exit code is 1 for a mistake in the yard file, 2 for a wrong option, a file 
 | `snow UNITS at ROW COLUMN` | Adds snow to a square, for a deep drift, an exit or a drain. |
 | `truck PRICE` | The cost of hauling one unit from anywhere. This line is required. |
 | `fall DEPTH`, or `fall DEPTH after thaw UNITS` | Begins the next snowfall of a [winter](#winters). |
+| `parked from ROW COLUMN to ROW COLUMN` | Blocks a rectangle for one fall, where a van or a skip is [parked](#parking). |
 
 A map is read as it's drawn, so a file is refused at the first row that breaks one of these rules:
 
@@ -92,10 +93,10 @@ A yard of 200 by 200 squares with 26 piles takes about 2 seconds. One of 500 by 
 ## Winters
 Planning one snowfall at a time fills the handy corners early. If the file gives the falls and thaws that you expect, they're all planned together with today's snow.
 
-- `fall DEPTH` puts DEPTH units on every square, exits and drains included, except obstacles and the piles' own squares. There may be up to 200 falls, and the piles come before the first.
+- `fall DEPTH` puts DEPTH units on every square, exits and drains included, except obstacles, what's parked at that fall and the piles' own squares. There may be up to 200 falls, and the piles come before the first.
 - With `after thaw UNITS`, each pile first loses UNITS, or all that it holds if that's less, and gains that much room. Unused thaw isn't carried forward. The snow that a pile `holds` at the start can melt, but never moves, and isn't counted in All snow.
-- The map's digits, wherever the map stands, and the `snow` and `truck` lines before the first `fall`, are today's. Today's price is required.
-- A later `snow` line adds to the fall above it. A later `truck` line, at most one for each fall, sets the price from that fall on.
+- The map's digits, wherever the map stands, and the `snow`, `parked` and `truck` lines before the first `fall`, are today's. Today's price is required.
+- A later `snow` or `parked` line belongs to the fall above it. A later `truck` line, at most one for each fall, sets the price from that fall on.
 
 Each fall is all piled or hauled before the next thaw or fall, and piled snow stays until it melts. The old plan applies the nearest-pile rule to each fall in turn, with its own piles and the same thaws. The new plan is the cheapest for the whole winter, and among those, one that hauls the least. It may pass over a pile with room, even for the truck, to keep that room for later, so a single fall may cost more.
 
@@ -167,16 +168,43 @@ In each fall's section, Room is what the pile has under the new plan, after the 
 
 A yard of 30 by 30 with 8 piles and 30 falls takes about 2 seconds, or up to 6 if the price keeps changing. With 200 falls it takes up to a minute. Memory grows with the snowy squares of all the falls together, by about 1.4 KB for each with 8 piles, and 3.5 KB with 26.
 
+## Parking
+A `parked` line names a rectangle by two opposite corners, in either order, with both included. It belongs to the fall above it, or to today if there's none. For that fall alone, its squares count as obstacles. They're drawn as `#`, both plans push around them, and there's nothing to clear from them. At the next fall they're as the map has them again, and get only that fall's snow, so repeat the line for a van that stays.
+
+```text
+3...
+....
+..@2
+pile A at 1 4 room 9
+truck 40
+parked from 1 2 to 2 3
+```
+
+Here the 3 units at the top left go around by the bottom row, which is 7 steps where it would have been 3:
+
+```text
+   1
+1  a # # A
+2  . # # .
+3  . . @ a
+```
+
+- A fall may have many such lines. They may overlap, and may cover obstacles, exits and drains. A pile that they wall off still thaws as usual.
+- A rectangle over a pile is refused, and so is a pile on a square that an earlier line has parked on.
+- The snow that a digit, the fall or an earlier `snow` line put on those squares is left out of the plans and of All snow. A later `snow` line for one of them in the same fall is refused, as on any obstacle.
+
 ## What's proved
-The proofs start from the yard, the falls, the thaws and the prices as they were read, and stop at the plans that are handed over for printing. Reading the file and printing the report are only tested.
+The proofs start from the yard, the falls, what's parked, the thaws and the prices as they were read, and stop at the plans that are handed over for printing. Reading the file and printing the report are only tested.
 
 - No pile sits on an exit, a drain or an obstacle, no two piles share a letter or a square, and no snow lies on an obstacle.
 - Snow or a pile that's added to a yard lands on the square that it was given, and changes nothing else. It's refused only if it breaks one of those rules or the limit on a square's snow.
-- A fresh fall has its depth on every square but the obstacles and the piles' own, and none of the earlier snow.
-- The plans are checked against each fall's own snow, thaw and price, and each pile's room and what it holds, as they were read. Any map that's drawn is handed one fall's snow and the new plan for that fall, and the totals are given that yard's piles.
+- Parking turns just its rectangle into obstacles with no snow, so no way to a pile crosses it. It's refused exactly when a pile stands there. Which pile the message names is only tested.
+- As the lines are taken in turn, none clears away what's parked or changes a fall before the one that it belongs to, and each new fall starts with nothing parked. That a `parked` line parks on the rectangle that it names is only tested.
+- A fresh fall has its depth on every square but the map's obstacles and the piles' own, and none of the earlier snow.
+- The plans are checked against each fall's own snow, obstacles, thaw and price, and each pile's room and what it holds, as they were read. Any map that's drawn is handed one fall's snow and the new plan for that fall, and the totals are given that yard's piles.
 
 ## What's checked on every run
-The C module and the flow solver aren't proved, so their answers are checked, and the program panics sooner than print a report from one that fails. It's proved that answers which pass keep these rules:
+The C module and the flow solver aren't proved, so their answers are checked, and the program panics sooner than print a report from one that fails. It's proved that answers which pass keep these rules, in which a fall's obstacles include what's parked then:
 
 - Each patch has its own distance to each pile, which is the length of a shortest way around the obstacles. A pile counts as out of reach only if there's no way to it. Right distances always pass this check.
 - In both plans, every patch of every fall is piled or hauled, in whole units, and each fall's totals add up to all its snow.
@@ -191,4 +219,4 @@ The C module and the flow solver aren't proved, so their answers are checked, an
 - That the new plan hauls the least among equally cheap plans. Small winters are compared with trying every destination for every unit.
 - That a file with no `fall` line gets the report that it always did, on a few fixed yards, one of them full of ties.
 - That a map is read as it's drawn, or refused. Random files get uneven indentation and lines between their rows, and in any that's accepted, each square must be where an editor shows its symbol.
-- Reading the yard file and printing the report. Comments, line endings, the whole map's indentation and blank lines around it are varied at random, to see that they change nothing. Random yards and winters are written out as files, and their reports are read back to see that the map, the list, the totals and the costs all describe one valid plan for that file. On a yard of 200 by 200, the map and the list are added up and compared with the totals. On winters of 30 and 200 falls, each pile's room and melted snow are followed through the sections.
+- Reading the yard file and printing the report. Comments, line endings, the whole map's indentation and blank lines around it are varied at random, to see that they change nothing. Random yards and winters, with parking and without, are written out as files, and their reports are read back to see that the map, the list, the totals and the costs all describe one valid plan for that file. On a yard of 200 by 200, the map and the list are added up and compared with the totals. On winters of 30 and 200 falls, each pile's room and melted snow are followed through the sections.
