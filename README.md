@@ -194,14 +194,19 @@ Here the 3 units at the top left go around by the bottom row, which is 7 steps w
 - The snow that a digit, the fall or an earlier `snow` line put on those squares is left out of the plans and of All snow. A later `snow` line for one of them in the same fall is refused, as on any obstacle.
 
 ## What's proved
-The proofs start from the yard, the falls, what's parked, the thaws and the prices as they were read, and stop at the plans that are handed over for printing. Reading the file and printing the report are only tested.
+These rules are proved:
 
 - No pile sits on an exit, a drain or an obstacle, no two piles share a letter or a square, and no snow lies on an obstacle.
-- Snow or a pile that's added to a yard lands on the square that it was given, and changes nothing else. It's refused only if it breaks one of those rules or the limit on a square's snow.
-- Parking turns just its rectangle into obstacles with no snow, so no way to a pile crosses it. It's refused exactly when a pile stands there. Which pile the message names is only tested.
-- As the lines are taken in turn, none clears away what's parked or changes a fall before the one that it belongs to, and each new fall starts with nothing parked. That a `parked` line parks on the rectangle that it names is only tested.
-- A fresh fall has its depth on every square but the map's obstacles and the piles' own, and none of the earlier snow.
-- The plans are checked against each fall's own snow, obstacles, thaw and price, and each pile's room and what it holds, as they were read. Any map that's drawn is handed one fall's snow and the new plan for that fall, and the totals are given that yard's piles.
+- Adding snow or a pile to a square puts it there, and changes nothing else. It's refused only if it breaks one of those rules or the limit on a square's snow.
+- Parking on a rectangle turns just those squares into obstacles with no snow, so no way to a pile crosses them. It's refused exactly when a pile stands there.
+- Each new fall starts with nothing parked and none of the earlier snow. It has its depth on every square but the map's obstacles and the piles' own.
+- The checks below use each fall's own snow, obstacles, thaw and price, and each pile's own room and what it holds.
+- The report is made from the same plans that passed those checks.
+
+Two jobs are only tested, and no rule here or in the next section covers them:
+
+- **Reading the file.** That includes which squares and numbers a line names, which fall it belongs to, which truck price applies to each fall, and what a refusal says.
+- **Writing the report.** That includes drawing the maps, and working out the tables' figures, such as Melted, Left and Saved, from the plans.
 
 ## What's checked on every run
 The C module and the flow solver aren't proved, so their answers are checked, and the program panics sooner than print a report from one that fails. It's proved that answers which pass keep these rules, in which a fall's obstacles include what's parked then:
@@ -217,6 +222,6 @@ The C module and the flow solver aren't proved, so their answers are checked, an
 ## What's only tested
 - That the C module's and the solver's answers pass those checks, so that there is a report. The distances are also compared with a plain search, on random yards of up to 30 by 30, and the old plan with a plain version of its rule.
 - That the new plan hauls the least among equally cheap plans. Small winters are compared with trying every destination for every unit.
-- That a file with no `fall` line gets the report that it always did, on a few fixed yards, one of them full of ties.
+- That a file with no `fall` or `parked` line gets the report that it always did, on a few fixed yards, one of them full of ties.
 - That a map is read as it's drawn, or refused. Random files get uneven indentation and lines between their rows, and in any that's accepted, each square must be where an editor shows its symbol.
 - Reading the yard file and printing the report. Comments, line endings, the whole map's indentation and blank lines around it are varied at random, to see that they change nothing. Random yards and winters, with parking and without, are written out as files, and their reports are read back to see that the map, the list, the totals and the costs all describe one valid plan for that file. On a yard of 200 by 200, the map and the list are added up and compared with the totals. On winters of 30 and 200 falls, each pile's room and melted snow are followed through the sections.
