@@ -861,6 +861,135 @@ test "a mistake in parking is refused" with scenarios {
   })
 }
 
+test "parking on snow that was entered is refused" with scenarios {
+  (input, message) = each(
+    (
+      ".53\npile A at 1 1 room 20\ntruck 10\nparked from 1 3 to 1 3\n",
+      "line 4: row 1, column 3 has snow to clear, so nothing can be parked there",
+    ),
+    (
+      "3..\npile A at 1 3 room 9\ntruck 40\nsnow 500 at 1 2\nparked from 1 2 to 1 2\n",
+      "line 5: row 1, column 2 has snow to clear, so nothing can be parked there",
+    ),
+    (
+      "...\n.@.\npile A at 1 1 room 30\ntruck 10\nfall 2\nsnow 1 at 2 2\nparked from 2 3 to 2 2\n",
+      "line 7: row 2, column 2 has snow to clear, so nothing can be parked there",
+    ),
+    (
+      "parked from 2 2 to 2 3\ntruck 10\npile A at 1 1 room 30\n.2.\n..1\n",
+      "line 1: row 2, column 3 has snow to clear, so nothing can be parked there",
+    ),
+    (
+      "4..\npile A at 1 3 room 9\ntruck 40\nparked from 1 1 to 1 3\n",
+      "line 4: pile A is already on that square",
+    ),
+    (
+      "3..\npile A at 1 3 room 9\ntruck 40\nparked from 1 2 to 1 2\nsnow 500 at 1 2\n",
+      "line 5: snow can't lie on an obstacle",
+    ),
+  )
+  with_tool(() => {
+    expect run_command("", input: input)
+      == CommandResult { exit_code: 1, stderr: "snow: {message}\n" }
+  })
+}
+
+test "a digit 0 and an earlier snow 0 may be parked on" with scenarios {
+  input = """
+    .30.
+    pile A at 1 1 room 9
+    truck 10
+    snow 0 at 1 4
+    parked from 1 3 to 1 4
+
+    """
+  stdout = """
+       1
+    1  A a # #
+
+    A pile   a to pile A   ^ hauled   + split   # obstacle   = exit   @ drain
+
+    Units     Room  Old  New  Left
+    Pile A       9    3    3     6
+    Hauled            0    0
+    All snow          3    3
+
+    Cost     Old  New
+    Pushing    3    3
+    Hauling    0    0
+    Total      3    3
+    Saved           0
+
+    """
+  with_tool(() => {
+    expect run_command("", input: input) == CommandResult { stdout }
+  })
+}
+
+test "a fall's own depth and another fall's snow don't stop parking" with scenarios {
+  input = """
+    ..3.
+    pile A at 1 1 room 30
+    truck 10
+    snow 5 at 1 4
+    fall 2
+    snow 1 at 1 2
+    snow 0 at 1 3
+    parked from 1 3 to 1 4
+    parked from 1 4 to 1 4
+
+    """
+  stdout = """
+    Today
+       1
+    1  A . a a
+
+    A pile   a to pile A   ^ hauled   + split   # obstacle   = exit   @ drain
+
+    Units     Room  New  Left
+    Pile A      30    8    22
+    Hauled            0
+    All snow          8
+
+    Cost     New
+    Pushing   21
+    Hauling    0
+    Total     21
+
+    Fall 1
+       1
+    1  A a # #
+
+    A pile   a to pile A   ^ hauled   + split   # obstacle   = exit   @ drain
+
+    Units     Room  New  Left
+    Pile A      22    3    19
+    Hauled            0
+    All snow          3
+
+    Cost     New
+    Pushing    3
+    Hauling    0
+    Total      3
+
+    Winter
+    Units     Room  Old  New  Melted  Left
+    Pile A      30   11   11       0    19
+    Hauled            0    0
+    All snow         11   11
+
+    Cost     Old  New
+    Pushing   24   24
+    Hauling    0    0
+    Total     24   24
+    Saved           0
+
+    """
+  with_tool(() => {
+    expect run_command("", input: input) == CommandResult { stdout }
+  })
+}
+
 test "a missing file, a wrong option and help" with scenarios {
   with_tool(() => {
     expect run_command("x")
