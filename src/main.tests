@@ -1,6 +1,7 @@
 // These tests run the real main, and the real C module, on a simulated machine.
+import random
 import server/scenarios { CommandResult, run_command, write_file }
-import ./read_back { expect_true_report, expect_true_winter_report }
+import ./read_back { expect_all_snow, expect_true_report, expect_true_winter_report }
 import ./sketches { Sketch, random_falls, random_sketch, sketch_of_size, with_parking }
 
 // The old rule fills A from the first patch, so the second has a long push and needs the truck.
@@ -97,6 +98,39 @@ test "with parking, each fall's plans go around just what's parked at that fall"
 
   text = falls.map(fall => fall.lines).join("")
   expect_true_winter_report(falls, report(yard_file.parse(text)))
+}
+
+// The file grows by a random line at a time, and keeps each line that's accepted. So this doesn't
+// rely on knowing which lines should be refused.
+test "in any accepted file, every entered unit is piled or hauled, and counted" (seed: u64) {
+  sketch = random_sketch(seed, 4, 12)
+  spots = sketch.ground.keys()
+  open = spots.filter(spot => sketch.ground.get(spot) != '#' and sketch.pile_at(spot) is none)
+
+  var rng = random.new(seed +% 2), text = sketch.file(), entered = sketch.snow.values().sum()
+  var fallen = 0, depth = 0, unparked = copy open
+  for _ in 0..20 {
+    (from, to) = (spots[rng.below(spots.size)], spots[rng.below(spots.size)])
+    units = rng.below(3)
+    line = match rng.below(5) {
+      0 => "fall {units}\n"
+      1 | 2 => "snow {units} at {from.row} {from.column}\n"
+      else => "parked from {from.row} {from.column} to {to.row} {to.column}\n"
+    }
+
+    _ = yard_file.parse(text + line) catch _ { continue }
+    text.add(line)
+    if line.starts_with("snow") {
+      entered += units
+    } else if line.starts_with("parked") {
+      unparked.retain(spot => not spot.is_within(from, to))
+    } else {
+      fallen += depth * unparked.size
+      (depth, unparked) = (units, copy open)
+    }
+  }
+
+  expect_all_snow(entered + fallen + depth * unparked.size, report(yard_file.parse(text)))
 }
 
 test "small yards' reports read back, and between them have every kind of patch" {

@@ -24,6 +24,21 @@ pub fn expect_true_report(sketch: Sketch, report: Str) {
     == cost_rows(costs(sketch, distances, old_moves), costs(sketch, distances, new_moves))
 }
 
+// In the last table of units, each plan piles or hauls just this much, and counts it as all the
+// snow.
+pub fn expect_all_snow(units: Int, report: Str) {
+  parts = report.split_text("\n\n").list()
+  rows = cells(parts[parts.size - 2])
+  cleared = rows.filter_map(row => match row.words().list() {
+    ["Pile", _, _, before, after, ..] | ["Hauled", before, after] =>
+      some((number(before), number(after)))
+    else => none
+  })
+
+  expect cleared.sum(both => both.0) == units and cleared.sum(both => both.1) == units
+  expect rows.last() == "All snow {units} {units}"
+}
+
 // A pile, as one plan takes it through the winter.
 data Tally { letter: Char, room: Int, held: Int, piled: Int = 0, melted: Int = 0 }
 

@@ -123,10 +123,7 @@ pub fn with_parking(take falls: List<SketchFall>, seed: u64) -> List<SketchFall>
     spots = fall.yard.ground.keys()
     for _ in 0..rng.below(8) {
       (from, to) = (spots[rng.below(spots.size)], spots[rng.below(spots.size)])
-      covered = spots.filter(spot => {
-        is_between(spot.row, from.row, to.row) and is_between(spot.column, from.column, to.column)
-      })
-
+      covered = spots.filter(spot => spot.is_within(from, to))
       if covered.any(spot => fall.yard.pile_at(spot) is not none) { continue }
       fall.lines.add("parked from {from.row} {from.column} to {to.row} {to.column}\n")
       for spot in covered {
@@ -137,6 +134,10 @@ pub fn with_parking(take falls: List<SketchFall>, seed: u64) -> List<SketchFall>
   }
 
   falls
+}
+
+pub fn Spot.is_within(self, corner: Spot, opposite: Spot) -> Bool {
+  is_between(@row, corner.row, opposite.row) and is_between(@column, corner.column, opposite.column)
 }
 
 fn is_between(number: Int, a: Int, b: Int) -> Bool { a <= number <= b or b <= number <= a }

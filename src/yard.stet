@@ -30,11 +30,13 @@ pub type Refusal =
 
 // Squares are numbered from 0 in reading order. Piles are in the order of their letters.
 // `drawn` is the ground as the map has it, which all the falls share. `ground` is the same, but
-// with an obstacle wherever something is parked at this fall.
+// with an obstacle wherever something is parked at this fall. `snow` includes the fall's own
+// `depth`, which is 0 today.
 pub type Yard {
   pub readonly width: Size,
   pub readonly drawn: Frozen<List<Ground>>,
   pub readonly ground: List<Ground>,
+  pub readonly depth: Amount = 0,
   pub readonly snow: List<Amount>,
   pub readonly piles: List<Pile> = [],
 }
@@ -42,12 +44,24 @@ pub type Yard {
   claim @drawn.size == @ground.size
   claim every square, ground in @ground { ground == @drawn.value[square] or ground is :obstacle }
   claim every square, units in @snow { units == 0 or @ground[square] is not :obstacle }
+  claim every square, units in @snow { units >= @fallen_on(square) }
   // No pile sits on an exit or a drain.
   claim every pile in @piles { @ground.get(pile.square) is some(:paving) }
   // The map tells piles apart by their letters, and has room for one on each square.
   claim every at, pile in @piles {
     every other in @piles[..at] { other.letter < pile.letter and other.square != pile.square }
   }
+
+// A fall's own depth misses the obstacles, what's parked and the piles' squares.
+pub spec fn Yard.fallen_on(self, square: Int) -> Int {
+  is_missed = @ground.get(square) is some(:obstacle) or @piles.any(pile => pile.square == square)
+  if is_missed { 0 } else { @depth }
+}
+
+// The rest of a square's snow, which a digit or a snow line gave it.
+pub spec fn Yard.entered_on(self, square: Int) -> Int {
+  (@snow.get(square) else 0) - @fallen_on(square)
+}
 
 pub fn Yard.new(width: Size, take ground: List<Ground>) -> Yard {
   require width > 0 and ground.size % width == 0
@@ -92,7 +106,7 @@ pub fn Yard.patch_squares(self) -> List<Int> {
 // piles' squares.
 pub fn Yard.with_fall(self, depth: Amount) -> Yard {
   claim result.width == @width and result.drawn == @drawn and result.piles == @piles
-  claim result.ground == @drawn.value
+  claim result.ground == @drawn.value and result.depth == depth
   claim every square, units in result.snow {
     if result.ground[square] is :obstacle or @piles.any(pile => pile.square == square) {
       units == 0
@@ -104,7 +118,7 @@ pub fn Yard.with_fall(self, depth: Amount) -> Yard {
   var snow = @drawn.value.map(ground => if ground is :obstacle { Amount(0) } else { depth })
   for pile in @piles { snow[pile.square] = 0 }
 
-  Yard { width: @width, drawn: @drawn, ground: @drawn.value, snow, piles: @piles }
+  Yard { width: @width, drawn: @drawn, ground: @drawn.value, depth, snow, piles: @piles }
 }
 
 pub fn Yard.add_snow(edit self, square: Size, units: Amount) {

@@ -74,6 +74,13 @@ fn Line.apply(self, edit drafts: List<Draft>) {
     }
   }
 
+  // No line takes away any snow that's been entered.
+  claim every at, before in old drafts {
+    every square in 0..before.yard.snow.size {
+      drafts[at].yard.entered_on(square) >= before.yard.entered_on(square)
+    }
+  }
+
   last = drafts.size - 1
   match @text.words().list() {
     ["truck", amount] => {
