@@ -1,14 +1,12 @@
 # Notes
 
 ## Open questions
-- Should a `snow` line and a `parked` line for the same square and fall depend on their order? The
-  ticket gives this for piles, but not for snow. For now, a `snow` line after the `parked` line gets
-  `snow can't lie on an obstacle`, since the square counts as one. Before it, the line is accepted,
-  and its snow is left out like a digit's or a fall's, since there's nothing to clear there.
+None.
 
 ## Rules that must always hold
 1. Every unit of snow is either piled or hauled, before the next thaw or fall. None is lost, invented
-   or cut into fractions. A square has no snow to clear while something is parked on it.
+   or cut into fractions. In a file that's accepted, every unit that a digit or a `snow` line gives
+   is counted in All snow.
 2. At no time does a pile get more snow than it then has room for.
 3. No pile sits on an exit or a drain.
 4. In neither plan is snow pushed through an obstacle, or across a square while something is parked
@@ -42,7 +40,8 @@
   row, then the statements. Within a row, the order is a wrong symbol, a wrong width, a gap before
   it, and its indentation. Within a statement, it's a pile after a fall, a wrong form, a second
   price or a 201st fall, and then its values. In a `parked` line, those are the first corner, the
-  second, and then any pile under it. A missing price for today is last.
+  second, any pile under it, and then any snow that was entered there. A missing price for today is
+  last.
 - A `snow` line may put a fall's snow on a pile's own square, as it may today's.
 - `fall 0` counts as a fall, and gets its section. Today isn't one of the 200.
 - A line that begins with a letter is a statement, so between two rows it's a gap, even if it was
@@ -56,6 +55,7 @@
 - The old module, as written in old/, is the rule that the saving is measured against. It pushes in
   four directions, takes the patches in reading order, gives a tie to the earlier letter, and sends
   what doesn't fit on to the next nearest pile. It never looks at the truck's price.
+- A ruled line or a date that touches the map, and is just as wide, is one of its rows.
 - A push may cross a pile's square, an exit or a drain.
 - The limits of 26 piles and 1000000000 units a square are enough, and so are the time and memory
   that README.md gives. A winter's memory needs no limit.

@@ -169,7 +169,7 @@ In each fall's section, Room is what the pile has under the new plan, after the 
 A yard of 30 by 30 with 8 piles and 30 falls takes about 2 seconds, or up to 6 if the price keeps changing. With 200 falls it takes up to a minute. Memory grows with the snowy squares of all the falls together, by about 1.4 KB for each with 8 piles, and 3.5 KB with 26.
 
 ## Parking
-A `parked` line names a rectangle by two opposite corners, in either order, with both included. It belongs to the fall above it, or to today if there's none. For that fall alone, its squares count as obstacles. They're drawn as `#`, both plans push around them, and there's nothing to clear from them. At the next fall they're as the map has them again, and get only that fall's snow, so repeat the line for a van that stays.
+A `parked` line names a rectangle by two opposite corners, in either order, with both included. It belongs to the fall above it, or to today if there's none. For that fall alone, its squares count as obstacles. They're drawn as `#`, both plans push around them, and the fall's own depth doesn't land on them. At the next fall they're as the map has them again, and get only that fall's snow, so repeat the line for a van that stays.
 
 ```text
 3...
@@ -191,14 +191,16 @@ Here the 3 units at the top left go around by the bottom row, which is 7 steps w
 
 - A fall may have many such lines. They may overlap, and may cover obstacles, exits and drains. A pile that they wall off still thaws as usual.
 - A rectangle over a pile is refused, and so is a pile on a square that an earlier line has parked on.
-- The snow that a digit, the fall or an earlier `snow` line put on those squares is left out of the plans and of All snow. A later `snow` line for one of them in the same fall is refused, as on any obstacle.
+- A rectangle is also refused if a digit or an earlier `snow` line has given that same fall any snow under it, and the first such square in reading order is named. The digits are today's. A digit 0, a `snow 0` and another fall's snow don't count.
+- A later `snow` line for one of its squares in the same fall is refused, even for 0 units, as on any obstacle.
 
 ## What's proved
 These rules are proved:
 
 - No pile sits on an exit, a drain or an obstacle, no two piles share a letter or a square, and no snow lies on an obstacle.
 - Adding snow or a pile to a square puts it there, and changes nothing else. It's refused only if it breaks one of those rules or the limit on a square's snow.
-- Parking on a rectangle turns just those squares into obstacles with no snow, so no way to a pile crosses them. It's refused exactly when a pile stands there.
+- Once a digit or a `snow` line has put snow on a square, no statement takes any of it away.
+- Parking on a rectangle turns just those squares into obstacles, so no way to a pile crosses them. It's refused exactly when a pile stands there, or there's snow there besides the fall's own depth.
 - Each new fall starts with nothing parked and none of the earlier snow. It has its depth on every square but the map's obstacles and the piles' own.
 - The checks below use each fall's own snow, obstacles, thaw and price, and each pile's own room and what it holds.
 - The report is made from the same plans that passed those checks.
@@ -223,5 +225,6 @@ The C module and the flow solver aren't proved, so their answers are checked, an
 - That the C module's and the solver's answers pass those checks, so that there is a report. The distances are also compared with a plain search, on random yards of up to 30 by 30, and the old plan with a plain version of its rule.
 - That the new plan hauls the least among equally cheap plans. Small winters are compared with trying every destination for every unit.
 - That a file with no `fall` or `parked` line gets the report that it always did, on a few fixed yards, one of them full of ties.
+- That in a file that's accepted, every unit of its digits and `snow` lines reaches the report, where it's piled or hauled and counted in All snow. Random files get `snow`, `parked` and `fall` lines in any order. The proofs cover the way from the file as it was read to the plans.
 - That a map is read as it's drawn, or refused. Random files get uneven indentation and lines between their rows, and in any that's accepted, each square must be where an editor shows its symbol.
 - Reading the yard file and printing the report. Comments, line endings, the whole map's indentation and blank lines around it are varied at random, to see that they change nothing. Random yards and winters, with parking and without, are written out as files, and their reports are read back to see that the map, the list, the totals and the costs all describe one valid plan for that file. On a yard of 200 by 200, the map and the list are added up and compared with the totals. On winters of 30 and 200 falls, each pile's room and melted snow are followed through the sections.

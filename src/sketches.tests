@@ -115,22 +115,29 @@ fn next_fall(edit rng: random.Rng, take before: Sketch, most_snow: Size) -> Sket
   SketchFall { thaw, yard, lines }
 }
 
-// The same falls, each with its own rectangles parked on it. Any that would cover a pile is left
-// out.
+// The same falls, each with its own rectangles parked on it, and no snow entered under them. Any
+// that would cover a pile is left out.
 pub fn with_parking(take falls: List<SketchFall>, seed: u64) -> List<SketchFall> {
   var rng = random.new(seed +% 3)
-  for edit fall in falls {
-    spots = fall.yard.ground.keys()
+  for at, edit fall in falls {
+    drawn = fall.yard.ground
+    spots = drawn.keys()
+    var parked = "", lines = fall.lines.lines().map(line => "{line}\n")
     for _ in 0..rng.below(8) {
       (from, to) = (spots[rng.below(spots.size)], spots[rng.below(spots.size)])
       covered = spots.filter(spot => spot.is_within(from, to))
       if covered.any(spot => fall.yard.pile_at(spot) is not none) { continue }
-      fall.lines.add("parked from {from.row} {from.column} to {to.row} {to.column}\n")
+      parked.add("parked from {from.row} {from.column} to {to.row} {to.column}\n")
       for spot in covered {
         fall.yard.ground[spot] = '#'
         fall.yard.snow[spot] = 0
+        lines.retain(line => not line.ends_with(" at {spot.row} {spot.column}\n"))
       }
     }
+
+    // Some of today's snow is in the map, so that's drawn again.
+    entered = if at == 0 { Sketch { ..fall.yard, ground: drawn }.file() } else { lines.join("") }
+    fall.lines = entered + parked
   }
 
   falls

@@ -27,6 +27,7 @@ pub type Refusal =
   | letter_taken(Char)
   | snow_on_obstacle
   | too_deep
+  | snow_to_clear(row: Int, column: Int)
 
 // Squares are numbered from 0 in reading order. Piles are in the order of their letters.
 // `drawn` is the ground as the map has it, which all the falls share. `ground` is the same, but
@@ -157,12 +158,18 @@ pub fn Yard.add_pile(edit self, pile: Pile) {
   @piles.insert(@piles.count(other => other.letter < pile.letter), pile)
 }
 
-// Turns the rectangle with these opposite corners into obstacles, which have no snow to clear.
+// Turns the rectangle with these opposite corners into obstacles, which the fall's depth misses.
 pub fn Yard.park(edit self, corner: Size, opposite: Size) {
   require corner < @ground.size and opposite < @ground.size
 
-  // Only a pile can refuse it, and it changes just the squares that it covers.
-  claim fails == @piles.any(pile => is_covered(@width, corner, opposite, pile.square))
+  // Only a pile or entered snow can refuse it, and it changes just the squares that it covers.
+  claim fails
+    == (@piles.any(pile => is_covered(@width, corner, opposite, pile.square))
+      or any square in 0..@snow.size {
+        is_covered(@width, corner, opposite, square) and (old self).entered_on(square) > 0
+      })
+
+  claim every square in 0..@snow.size { @entered_on(square) == (old self).entered_on(square) }
   claim every square, had in old @ground {
     if succeeds and is_covered(@width, corner, opposite, square) {
       @ground[square] is :obstacle and @snow[square] == 0
@@ -195,6 +202,16 @@ pub fn Yard.park(edit self, corner: Size, opposite: Size) {
   }
 
   for row in top..bottom + 1 {
+    invariant every square, units in @snow {
+      if top <= square / @width < row and left <= square % @width <= right { units <= @depth }
+    }
+
+    for square in row * @width + left..row * @width + right + 1 {
+      if @snow[square] > @depth { fail Refusal.snow_to_clear(row + 1, square % @width + 1) }
+    }
+  }
+
+  for row in top..bottom + 1 {
     for square in row * @width + left..row * @width + right + 1 {
       @ground[square] = :obstacle
       @snow[square] = 0
@@ -220,5 +237,7 @@ pub fn Refusal.message(self) -> Text {
     :letter_taken(letter) => "there's already a pile {letter}"
     :snow_on_obstacle => "snow can't lie on an obstacle"
     :too_deep => "a square can't hold more than {max_amount} units"
+    :snow_to_clear(row, column) =>
+      "row {row}, column {column} has snow to clear, so nothing can be parked there"
   }
 }

@@ -40,10 +40,8 @@ test "a fall covers exits and drains, but not obstacles or piles, and leaves no 
   expect yard.with_fall(2).snow == [2, 0, 0, 2, 2, 2]
 }
 
-test "parking blocks a rectangle and drops its snow, whichever opposite corners name it" {
-  var yard = small_yard()
-  for square in [0, 1, 3, 4, 5] { yard.add_snow(square, 7) }
-
+test "parking blocks a rectangle and keeps the fall off it, whichever opposite corners name it" {
+  var yard = small_yard().with_fall(7)
   (corner, opposite) = each((1, 5), (5, 1), (2, 4), (4, 2))
   yard.park(corner, opposite)
   expect yard.ground == [:paving, :obstacle, :obstacle, :exit, :obstacle, :obstacle]
@@ -59,6 +57,19 @@ test "parking over piles is refused with the earliest letter, and changes nothin
   expect yard.park(2, 5) fails :square_taken('B')
   expect yard.park(3, 0) fails :square_taken('C')
   expect yard == before
+}
+
+test "parking over entered snow is refused with its first square, and changes nothing" {
+  var yard = small_yard().with_fall(each(0, 7))
+  for square in [3, 4, 5] { yard.add_snow(square, 1) }
+
+  before = copy yard
+  expect yard.park(5, 0) fails :snow_to_clear(2, 1)
+  expect yard.park(2, 4) fails :snow_to_clear(2, 2)
+  expect yard == before
+
+  yard.add_snow(1, 1)
+  expect yard.park(5, 0) fails :snow_to_clear(1, 2)
 }
 
 test "at the next fall, nothing is parked any more" {

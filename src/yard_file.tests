@@ -251,11 +251,11 @@ fn picture_of(courtyard: Yard) -> Text {
   courtyard.ground.map(ground => "{ground.symbol}").join("")
 }
 
-test "parking belongs to the fall above it, and the snow under it isn't kept for the next" {
+test "parking belongs to the fall above it, and the depth that it keeps off isn't left for the next" {
   file = parse("""
-    snow 5 at 1 3
+    snow 5 at 1 4
     parked from 1 2 to 1 3
-    .3=@#
+    3.=@#
     pile A at 1 1 room 4
     truck 9
     fall 1
@@ -266,10 +266,10 @@ test "parking belongs to the fall above it, and the snow under it isn't kept for
     """)
   expect file.falls.map(fall => picture_of(fall.yard)) == [".##@#", "..###", "..=@#"]
   expect file.falls.map(fall => fall.yard.snow)
-    == [[0, 0, 0, 0, 0], [0, 7, 0, 0, 0], [0, 2, 2, 2, 0]]
+    == [[3, 0, 0, 5, 0], [0, 7, 0, 0, 0], [0, 2, 2, 2, 0]]
 }
 
-test "mistakes in a parked line: its form, its first corner, its second, then a pile" {
+test "mistakes in a parked line: its form, its first corner, its second, a pile, then snow" {
   form = "expected parked from ROW COLUMN to ROW COLUMN"
   number = "expected a whole number from 0 to 1000000000, not"
   (line, message) = each(
@@ -285,16 +285,17 @@ test "mistakes in a parked line: its form, its first corner, its second, then a 
     ("parked from 1 1 to 2 4", "row 2, column 4 is off the map"),
     ("parked from 1 1 to 2 3", "pile A is already on that square"),
     ("parked from 2 2 to 1 1", "pile B is already on that square"),
+    ("parked from 2 2 to 1 2", "row 1, column 2 has snow to clear, so nothing can be parked there"),
   )
   start = "...\n...\npile B at 1 1 room 5\npile A at 2 3 room 5\n{each("truck 9", "fall 1")}"
-  expect mistake_in("{start}\n{line}") == "line 6: {message}"
+  expect mistake_in("{start}\nsnow 1 at 1 2\n{line}") == "line 7: {message}"
 }
 
 test "a square that's been parked on takes no pile or snow, whatever is under it" {
   start = ".=@#\nparked from 1 1 to 1 4"
   place = "at 1 {each(1..5)}"
   expect mistake_in("{start}\npile A {place} room 5") == "line 3: a pile can't sit on an obstacle"
-  expect mistake_in("{start}\nsnow 1 {place}") == "line 3: snow can't lie on an obstacle"
+  expect mistake_in("{start}\nsnow {each(0, 1)} {place}") == "line 3: snow can't lie on an obstacle"
 }
 
 test "a winter has today and up to 200 falls" {
