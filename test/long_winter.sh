@@ -20,5 +20,38 @@ check_plain_winter() {
   grep '^Total' out | tail -n 1 | grep -q " $4\$" || { tail -n 5 out; exit 1; }
 }
 
+# Each seed draws a kind of winter: open or walled, shallow or deep, mild or cold, with little room or
+# plenty, and with prices that are close together or far apart. Every fall has its own drift and
+# parking. The program checks its own plan, so any report will do.
+check_random_winter() {
+  awk -v state="$1" '
+    function below(limit) { state = state * 48271 % 2147483647; return state % limit }
+    BEGIN {
+      for (n = 0; n < 5; n++) below(2)
+      has_walls = below(2); deepest = below(2) ? 9 : 100000; dearest = below(2) ? 200 : 1000000000
+      share = deepest * 17; warmth = below(3); roominess = below(2) ? 5 : 300
+      for (row = 1; row <= 30; row++) {
+        for (column = 1; column <= 30; column++) {
+          printf "%s", has_walls && row % 3 == 2 && column != 1 + row % 2 * 29 ? "#" : "."
+        }
+        print ""
+      }
+      for (n = 0; n < 26; n++) {
+        printf "pile %c at %d %d room %d holds %d\n",
+          65 + n, 1 + below(2) * 29, 1 + n, below(share * roominess), below(share)
+      }
+      print "truck 100"
+      for (n = 1; n <= 200; n++) {
+        printf "fall %d after thaw %d\n", 1 + below(deepest), below(share * warmth + 1)
+        printf "truck %d\nsnow %d at 1 %d\n", below(dearest), below(share), 1 + below(30)
+        row = 2 + below(27)
+        printf "parked from %d %d to %d %d\n", row, 1 + below(30), row + 1, 1 + below(30)
+      }
+    }' > yard
+
+  plan_in_time "seed $1"
+}
+
+for seed in 1 2 3 4 5 6; do check_random_winter $seed; done
 check_plain_winter 26 1 2000 7271200
 check_plain_winter 8 4 20000 8345600
