@@ -12,6 +12,7 @@
 import graph
 import ./melting
 import ./plans { Job, Plan, Split }
+import ./unit_costs { push_cost, truck_cost }
 import ./winters { Winter }
 import ./yard { Amount }
 
@@ -41,12 +42,6 @@ fn Edges.add(edit self, from: Int, to: Int, capacity: Amount, cost: u32) -> igno
 
 // The edges that leave one patch. `pushes` has none for a pile that's out of reach.
 type Routes { pushes: List<Size?>, truck: Size }
-
-// Doubling every cost leaves room to charge the truck half a step extra. That gives a tie to the
-// piles, and can't outweigh a real saving, since rerouting a unit changes the hauling by at most
-// one unit. That holds across falls too, since every truck edge ends at the sink.
-fn push_cost(steps: Amount) -> u32 { u32(2 * steps) }
-fn truck_cost(price: Amount) -> u32 { u32(2 * price + 1) }
 
 // The order of the nodes and edges chooses among equally good plans, so changing it for today's
 // snow would change the reports that people already get.
