@@ -12,7 +12,7 @@ None.
 4. In neither plan is snow pushed through an obstacle, or across a square while something is parked
    on it.
 5. Over the whole winter, the new plan never costs more than the old one, or than any other plan that
-   keeps these rules. A single fall may cost more.
+   keeps these rules, and among equally cheap plans it hauls the least. A single fall may cost more.
 6. We never pay for a truck when a pile would take the snow for the same cost or less, without
    overfilling then or later.
 7. The old cost, and so the saving, is that of the nearest-pile rule on the same yard, applied to
@@ -21,9 +21,9 @@ None.
    by side, or one directly above the other, in the file.
 9. Only snow that's in a pile can melt, and unused thaw isn't carried forward. Piled snow never
    moves.
-10. A file without a `parked` line gets exactly the report that it got before there was parking, and
-    without a `fall` line too, the one from before there were winters. That holds even where several
-    plans are equally good.
+10. A file with no `fall` line that's accepted gets exactly the report that it always did, even where
+    several plans are equally good. A winter may get any of its equally good plans, but the same file
+    always gets the same one.
 11. What's parked at one fall blocks no other fall.
 
 ## Other rules
@@ -35,7 +35,8 @@ None.
 - A pile may stand next to an exit or a drain.
 - A square holds at most 1000000000 units in each fall, since the flow solver counts in 32 bits.
 - Snow that's walled off from every pile is hauled at the usual price.
-- Among equally cheap plans, the new plan is one that hauls the least.
+- A yard of 30 by 30, with up to 26 piles and 200 falls, takes under a minute, also with thaws,
+  parking and changing prices.
 - Only one mistake is reported. A forbidden line break comes first, then the map's earliest faulty
   row, then the statements. Within a row, the order is a wrong symbol, a wrong width, a gap before
   it, and its indentation. Within a statement, it's a pile after a fall, a wrong form, a second

@@ -1,18 +1,15 @@
-// Assigns all the patches of all the falls together, as a minimum-cost flow.
+// Assigns all the patches together, as a minimum-cost flow.
 //
 //     source --snow--> patch --push--> pile --room--> sink
 //                        `------------truck------------'
 //
-// That's today's part. At a later fall, a unit takes room that this fall's thaw frees, or room that
-// the fall before left unused. Together they're limited to the room of an empty pile, which is how
-// only snow that's there can melt.
-//
-//     pile --capacity--> thawing --thaw--> sink
-//                           `--> the pile at the fall before
+// That's a single day's network. A long winter's would take minutes to solve, so winter_flow.stet
+// uses a smaller one.
 import graph
 import ./melting
 import ./plans { Job, Plan, Split }
 import ./unit_costs { push_cost, truck_cost }
+import ./winter_flow
 import ./winters { Winter }
 import ./yard { Amount }
 
@@ -43,34 +40,26 @@ fn Edges.add(edit self, from: Int, to: Int, capacity: Amount, cost: u32) -> igno
 // The edges that leave one patch. `pushes` has none for a pile that's out of reach.
 type Routes { pushes: List<Size?>, truck: Size }
 
-// The order of the nodes and edges chooses among equally good plans, so changing it for today's
-// snow would change the reports that people already get.
 pub fn solve(winter: Winter) -> List<Plan> {
-  var edges = Edges {}, routes = List<List<Routes>>(), earlier = List<Int>()
-  for fall, job in winter.jobs {
-    thaw = winter.thaws[fall]
-    pile_nodes = List.filled_by(winter.piles.size, _ => edges.new_node())
-    for at, pile in winter.piles {
-      if fall == 0 {
-        edges.add(pile_nodes[at], sink, melting.room_after_thaw(pile, pile.room, thaw), 0)
-      } else {
-        thawing = edges.new_node()
-        edges.add(pile_nodes[at], thawing, pile.capacity(), 0)
-        edges.add(thawing, sink, thaw, 0)
-        edges.add(thawing, earlier[at], pile.capacity(), 0)
-      }
-    }
+  [today] = winter.jobs else return winter_flow.solve(winter)
+  rooms = winter.piles.map(pile => melting.room_after_thaw(pile, pile.room, winter.thaws[0]))
+  [solve_day(today, rooms)]
+}
 
-    routes.push(edges.add_patches(job, pile_nodes))
-    earlier = pile_nodes
-  }
+// The solver, and the order of the nodes and edges, choose among equally good plans. So changing
+// either would change the reports that people already get.
+fn solve_day(job: Job, rooms: [Int]) -> Plan {
+  var edges = Edges {}
+  pile_nodes = List.filled_by(rooms.size, _ => edges.new_node())
+  for at, room in rooms { edges.add(pile_nodes[at], sink, room, 0) }
+  routes = edges.add_patches(job, pile_nodes)
 
   network = graph.Network.from_edges(edges.node_count, edges.ends)
     else panic("the flow solver can't take more than 2^30 routes")
   units =
     network.min_cost_flow(source, sink, edges.capacities, edges.costs, Int.max_value()).edge_flows
 
-  routes.map(patches => Plan { splits: patches.map(each => each.split(units)) })
+  Plan { splits: routes.map(each => each.split(units)) }
 }
 
 fn Edges.add_patches(edit self, job: Job, pile_nodes: [Int]) -> List<Routes> {
