@@ -98,7 +98,7 @@ Planning one snowfall at a time fills the handy corners early. If the file gives
 - The map's digits, wherever the map stands, and the `snow`, `parked` and `truck` lines before the first `fall`, are today's. Today's price is required.
 - A later `snow` or `parked` line belongs to the fall above it. A later `truck` line, at most one for each fall, sets the price from that fall on.
 
-Each fall is all piled or hauled before the next thaw or fall, and piled snow stays until it melts. The old plan applies the nearest-pile rule to each fall in turn, with its own piles and the same thaws. The new plan is the cheapest for the whole winter, and among those, one that hauls the least. It may pass over a pile with room, even for the truck, to keep that room for later, so a single fall may cost more.
+Each fall is all piled or hauled before the next thaw or fall, and piled snow stays until it melts. The old plan applies the nearest-pile rule to each fall in turn, with its own piles and the same thaws. The new plan is the cheapest for the whole winter, and among those, one that hauls the least. The same file always gets the same plan. It may pass over a pile with room, even for the truck, to keep that room for later, so a single fall may cost more.
 
 This is yards/winter.txt:
 
@@ -166,7 +166,16 @@ Saved         118
 
 In each fall's section, Room is what the pile has under the new plan, after the thaw. Winter sums the sections. Its Room is the pile line's, Melted is what the pile lost under the new plan, and Left is its room after the last fall.
 
-A yard of 30 by 30 with 8 piles and 30 falls takes about 2 seconds, or up to 6 if the price keeps changing. With 200 falls it takes up to a minute. Memory grows with the snowy squares of all the falls together, by about 1.4 KB for each with 8 piles, and 3.5 KB with 26.
+These are the longest times that were measured, over plain winters and random ones with thaws, parking and changing prices:
+
+| Yard | Piles | Falls | Seconds |
+|-|-|-|-|
+| 30 by 30 | 8 | 30 | 0.1 |
+| 30 by 30 | 8 | 200 | 0.7 |
+| 30 by 30 | 26 | 200 | 4.7 |
+| 60 by 60 | 8 | 200 | 2.3 |
+
+Memory grows with the snowy squares of all the falls together, by about 0.7 KB for each with 8 piles, and 2 KB with 26.
 
 ## Parking
 A `parked` line names a rectangle by two opposite corners, in either order, with both included. It belongs to the fall above it, or to today if there's none. For that fall alone, its squares count as obstacles. They're drawn as `#`, both plans push around them, and the fall's own depth doesn't land on them. At the next fall they're as the map has them again, and get only that fall's snow, so repeat the line for a van that stays.
@@ -224,6 +233,7 @@ The C module and the flow solver aren't proved, so their answers are checked, an
 ## What's only tested
 - That the C module's and the solver's answers pass those checks, so that there is a report. The distances are also compared with a plain search, on random yards of up to 30 by 30, and the old plan with a plain version of its rule.
 - That the new plan hauls the least among equally cheap plans. Small winters are compared with trying every destination for every unit.
+- That a winter of 200 falls on a yard of 30 by 30 takes under a minute, on two plain winters and six random ones, and that one of them gets the same report twice.
 - That a file with no `fall` or `parked` line gets the report that it always did, on a few fixed yards, one of them full of ties.
 - That in a file that's accepted, every unit of its digits and `snow` lines reaches the report, where it's piled or hauled and counted in All snow. Random files get `snow`, `parked` and `fall` lines in any order. The proofs cover the way from the file as it was read to the plans.
 - That a map is read as it's drawn, or refused. Random files get uneven indentation and lines between their rows, and in any that's accepted, each square must be where an editor shows its symbol.

@@ -55,3 +55,6 @@ check_random_winter() {
 for seed in 1 2 3 4 5 6; do check_random_winter $seed; done
 check_plain_winter 26 1 2000 7271200
 check_plain_winter 8 4 20000 8345600
+
+# That winter has many equally good plans, and has to get the same one each time.
+"$PROGRAM" yard | cmp - out
