@@ -84,6 +84,8 @@ A map is read as it's drawn, so a file is refused at the first row that breaks o
 - The rows stand on consecutive lines. Blank lines, comments and statements may come before and after the map, but not between its rows.
 - Every row has the same indentation as the first, character for character, so a tab never equals spaces. An indented map still starts at column 1, and a row may end in spaces or a comment. Draw ground outside the yard with `#`.
 
+Beware that a ruled line such as `====`, or a date such as `8.1.2027`, is read as a row of the map if it touches the map and is just as wide, since nothing tells it from one. Put `//` before it.
+
 Pushing one unit one square up, down, left or right costs 1. In a file with no `fall` line, at a price no lower than the longest push, the truck only takes snow that has nowhere else to go. At a lower price, it also takes snow wherever that makes the plan cheaper.
 
 Rows and columns count from 1, at the top left. Numbers are whole, from 0 to 1000000000. `//` begins a comment. Lines end with LF or CR LF, and a file with any other line break inside a line is refused.

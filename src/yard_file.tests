@@ -26,6 +26,11 @@ test "a pile may already hold snow, up to the limit with its room" {
   expect file.today().yard.snow == [0, 3]
 }
 
+test "a date or a ruled line that fits the map is a row, unless it's a comment" {
+  expect parse("8.1.2027\n........\n========\ntruck 5").today().yard.ground.size == 24
+  expect parse("// 8.1.2027\n........\n// ========\ntruck 5") == parse("........\ntruck 5")
+}
+
 test "a file that was saved on Windows" {
   expect parse("\u{feff}12\r\n34\r\ntruck 5\r\n").today().yard.snow == [1, 2, 3, 4]
   expect parse("12 // converted twice\r\r\ntruck 5\r\r\n").today().yard.snow == [1, 2]
