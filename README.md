@@ -65,6 +65,8 @@ Total    3208  2497
 Saved           711
 ```
 
+No snow is lost. If a file is accepted, every unit that its digits and `snow` lines give is piled or hauled, and counted in All snow.
+
 The map shows the new plan, and Left is the room that a pile has after it. A patch is listed below the map if it's split, or if it lies on an exit, a drain or a pile's own square.
 
 The exit code is 1 for a mistake in the yard file, 2 for a wrong option, a file that can't be read or a missing main.foreign, 3 if output was lost, and 101 if one of the checks below fails or the C module runs out of memory.
@@ -222,7 +224,7 @@ Two jobs are only tested, and no rule here or in the next section covers them:
 - **Writing the report.** That includes drawing the maps, and working out the tables' figures, such as Melted, Left and Saved, from the plans.
 
 ## What's checked on every run
-The C module and the flow solver aren't proved, so their answers are checked, and the program panics sooner than print a report from one that fails. It's proved that answers which pass keep these rules, in which a fall's obstacles include what's parked then:
+The C module and the flow solvers, one for a single day and one for winters, aren't proved, so their answers are checked, and the program panics sooner than print a report from one that fails. It's proved that answers which pass keep these rules, in which a fall's obstacles include what's parked then:
 
 - Each patch has its own distance to each pile, which is the length of a shortest way around the obstacles. A pile counts as out of reach only if there's no way to it. Right distances always pass this check.
 - In both plans, every patch of every fall is piled or hauled, in whole units, and each fall's totals add up to all its snow.
@@ -233,10 +235,10 @@ The C module and the flow solver aren't proved, so their answers are checked, an
 - The new plan hauls nothing that a pile would take for the same cost or less, without overfilling then or later.
 
 ## What's only tested
-- That the C module's and the solver's answers pass those checks, so that there is a report. The distances are also compared with a plain search, on random yards of up to 30 by 30, and the old plan with a plain version of its rule.
+- That the C module's and the solvers' answers pass those checks, so that there is a report. The distances are also compared with a plain search, on random yards of up to 30 by 30, and the old plan with a plain version of its rule.
 - That the new plan hauls the least among equally cheap plans. Small winters are compared with trying every destination for every unit.
 - That a winter of 200 falls on a yard of 30 by 30 takes under a minute, on two plain winters and six random ones, and that one of them gets the same report twice.
 - That a file with no `fall` or `parked` line gets the report that it always did, on a few fixed yards, one of them full of ties.
-- That in a file that's accepted, every unit of its digits and `snow` lines reaches the report, where it's piled or hauled and counted in All snow. Random files get `snow`, `parked` and `fall` lines in any order. The proofs cover the way from the file as it was read to the plans.
+- That in a file that's accepted, every unit of its digits and `snow` lines reaches the report, where it's piled or hauled and counted in All snow. Random files get `snow`, `parked` and `fall` lines in any order.
 - That a map is read as it's drawn, or refused. Random files get uneven indentation and lines between their rows, and in any that's accepted, each square must be where an editor shows its symbol.
 - Reading the yard file and printing the report. Comments, line endings, the whole map's indentation and blank lines around it are varied at random, to see that they change nothing. Random yards and winters, with parking and without, are written out as files, and their reports are read back to see that the map, the list, the totals and the costs all describe one valid plan for that file. On a yard of 200 by 200, the map and the list are added up and compared with the totals. On winters of 30 and 200 falls, each pile's room and melted snow are followed through the sections.
