@@ -48,7 +48,7 @@ test "the whole report, from a file or standard input" with scenarios {
 }
 
 test "a pile's leftover room is the new plan's" {
-  expect report(yard_file.parse(passage.replace("truck 20", "truck 4")))
+  expect report.write(yard_file.parse(passage.replace("truck 20", "truck 4")))
     .contains("Pile B       5    5    4     1\n")
 }
 
@@ -76,10 +76,10 @@ test "without a fall, ties are settled as they always were" {
     Row 2, column 2: 1 to A, 1 to C
 
     """
-  expect report(yard_file.parse(text)).cut_text("\nUnits").0 == expected
+  expect report.write(yard_file.parse(text)).cut_text("\nUnits").0 == expected
 }
 
-fn report_on(sketch: Sketch) -> Text { report(yard_file.parse(sketch.file())) }
+fn report_on(sketch: Sketch) -> Text { report.write(yard_file.parse(sketch.file())) }
 
 test "a random yard's report reads back as one valid plan" (seed: u64) {
   sketch = random_sketch(seed, 16, each(12, 1_000_000_000))
@@ -89,15 +89,15 @@ test "a random yard's report reads back as one valid plan" (seed: u64) {
 test "a random winter's report reads back as one valid plan" (seed: u64) {
   falls = random_falls(seed, 8, each(12, 1_000_000_000))
   text = falls.map(fall => fall.lines).join("")
-  expect_true_winter_report(falls, report(yard_file.parse(text)))
+  expect_true_winter_report(falls, report.write(yard_file.parse(text)))
 }
 
 test "with parking, each fall's plans go around just what's parked at that fall" (seed: u64) {
   falls = with_parking(random_falls(seed, 8, each(12, 1_000_000_000)), seed)
-  expect_true_report(falls[0].yard, report(yard_file.parse(falls[0].lines)))
+  expect_true_report(falls[0].yard, report.write(yard_file.parse(falls[0].lines)))
 
   text = falls.map(fall => fall.lines).join("")
-  expect_true_winter_report(falls, report(yard_file.parse(text)))
+  expect_true_winter_report(falls, report.write(yard_file.parse(text)))
 }
 
 // The file grows by a random line at a time, and keeps each line that's accepted. So this doesn't
@@ -130,7 +130,7 @@ test "in any accepted file, every entered unit is piled or hauled, and counted" 
     }
   }
 
-  expect_all_snow(entered + fallen + depth * unparked.size, report(yard_file.parse(text)))
+  expect_all_snow(entered + fallen + depth * unparked.size, report.write(yard_file.parse(text)))
 }
 
 test "small yards' reports read back, and between them have every kind of patch" {
@@ -867,7 +867,7 @@ test "a pile that's walled off still thaws" {
     parked from 1 2 to 1 2
     fall 1
     """
-  piles = report(yard_file.parse(text)).lines().filter(line => line.starts_with("Pile A"))
+  piles = report.write(yard_file.parse(text)).lines().filter(line => line.starts_with("Pile A"))
   expect piles == [
     "Pile A       0    0     0",
     "Pile A       2    0     2",

@@ -1,92 +1,57 @@
-// The report's pile totals and costs.
-import unicode
+// Works out the figures for the report's tables.
 import ./comparison { Comparison }
 import ./plans { Job, Plan }
-import ./winters { loads_on }
+import ./winters { Winter }
 
-// This and `cost_table` are summed over all the falls.
-pub fn units_table(both: Comparison) -> Text {
-  last = both.winter.jobs.size - 1
-  var rows: List<List<Text>> = [["Units", "Room", "Old", "New", "Melted", "Left"]]
-  for at, pile in both.winter.piles {
-    loads = loads_on(both.new_plans, at)
-    left = both.new_rooms[at][last] - loads[last]
-    melted = left + loads.sum() - pile.room
-    rows.push([
-      "Pile {pile.letter}",
-      "{pile.room}",
-      "{loads_on(both.old_plans, at).sum()}",
-      "{loads.sum()}",
-      "{melted}",
-      "{left}",
-    ])
+// What a plan comes to, for one fall or for several. `piled` has the units for each pile.
+pub data Totals {
+  piled: List<Int>,
+  hauled: Int = 0,
+  snow: Int = 0,
+  hauling_cost: i128 = 0,
+  cost: i128 = 0,
+}
+
+pub fn Totals.pushing_cost(self) -> i128 { @cost - @hauling_cost }
+
+pub fn of_fall(winter: Winter, plans: [Plan], fall: Size) -> Totals {
+  var totals = Totals { piled: List.filled(winter.piles.size, 0) }
+  totals.add(winter.jobs[fall], plans[fall])
+  totals
+}
+
+pub fn of_all_falls(winter: Winter, plans: [Plan]) -> Totals {
+  var totals = Totals { piled: List.filled(winter.piles.size, 0) }
+  for fall, job in winter.jobs { totals.add(job, plans[fall]) }
+
+  totals
+}
+
+fn Totals.add(edit self, job: Job, plan: Plan) {
+  for pile, edit units in @piled { units += plan.load(pile) }
+
+  hauled = plan.hauled()
+  @hauled += hauled
+  @snow += job.patches.sum(patch => Int(patch.snow))
+  @hauling_cost += i128(hauled) * job.truck_price
+  @cost += plan.cost(job)
+}
+
+// Each pile's room under the new plan, once a fall has been cleared.
+pub fn left_after(both: Comparison, fall: Size) -> List<Int> {
+  List.filled_by(both.new_rooms.size, pile => {
+    both.new_rooms[pile][fall] - both.new_plans[fall].load(pile)
+  })
+}
+
+// What each pile loses to all the thaws under the new plan, which is the room that they give it.
+pub fn melted(both: Comparison) -> List<Int> {
+  var lost = List.filled(both.winter.piles.size, 0)
+  var before_thaw = both.winter.piles.map(pile => Int(pile.room))
+  for fall in 0..both.winter.jobs.size {
+    for pile, rooms in both.new_rooms { lost[pile] += rooms[fall] - before_thaw[pile] }
+    before_thaw = left_after(both, fall)
   }
 
-  // Only a winter has the column Melted.
-  if last == 0 {
-    for edit row in rows { row.remove(row.size - 2) }
-  }
-
-  snow = both.winter.jobs.sum(snow_in)
-  rows.push(["Hauled", "", "{hauled_by(both.old_plans)}", "{hauled_by(both.new_plans)}"])
-  rows.push(["All snow", "", "{snow}", "{snow}"])
-  lined_up(rows)
-}
-
-pub fn fall_units_table(both: Comparison, fall: Size) -> Text {
-  plan = both.new_plans[fall]
-  var rows: List<List<Text>> = [["Units", "Room", "New", "Left"]]
-  for at, pile in both.winter.piles {
-    room = both.new_rooms[at][fall]
-    load = plan.load(at)
-    rows.push(["Pile {pile.letter}", "{room}", "{load}", "{room - load}"])
-  }
-
-  rows.push(["Hauled", "", "{plan.hauled()}"])
-  rows.push(["All snow", "", "{snow_in(both.winter.jobs[fall])}"])
-  lined_up(rows)
-}
-
-fn lined_up(rows: [List<Text>]) -> Text {
-  unicode.format_table(rows, [:left, :right, :right, :right, :right, :right])
-}
-
-fn snow_in(job: Job) -> Int { job.patches.sum(patch => Int(patch.snow)) }
-
-fn hauled_by(plans: [Plan]) -> Int { plans.sum(plan => plan.hauled()) }
-
-type Bill { pushing: i128, hauling: i128, total: i128 }
-
-fn Bill.new(jobs: [Job], plans: [Plan]) -> Bill {
-  var total = i128(0), hauling = i128(0)
-  for fall, job in jobs {
-    total += plans[fall].cost(job)
-    hauling += i128(plans[fall].hauled()) * job.truck_price
-  }
-
-  Bill { pushing: total - hauling, hauling, total }
-}
-
-pub fn cost_table(both: Comparison) -> Text {
-  before = Bill(both.winter.jobs, both.old_plans)
-  after = Bill(both.winter.jobs, both.new_plans)
-  rows: List<List<Text>> = [
-    ["Cost", "Old", "New"],
-    ["Pushing", "{before.pushing}", "{after.pushing}"],
-    ["Hauling", "{before.hauling}", "{after.hauling}"],
-    ["Total", "{before.total}", "{after.total}"],
-    ["Saved", "", "{before.total - after.total}"],
-  ]
-  lined_up(rows)
-}
-
-pub fn fall_cost_table(both: Comparison, fall: Size) -> Text {
-  bill = Bill(both.winter.jobs[fall..fall + 1], both.new_plans[fall..fall + 1])
-  rows: List<List<Text>> = [
-    ["Cost", "New"],
-    ["Pushing", "{bill.pushing}"],
-    ["Hauling", "{bill.hauling}"],
-    ["Total", "{bill.total}"],
-  ]
-  lined_up(rows)
+  lost
 }
