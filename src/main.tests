@@ -2,7 +2,7 @@
 import random
 import server/scenarios { CommandResult, run_command, write_file }
 import ./read_back { expect_all_snow, expect_true_report, expect_true_winter_report }
-import ./sketches { Sketch, random_falls, random_sketch, sketch_of_size, with_parking }
+import ./sketches { random_falls, random_sketch, sketch_of_size, with_parking }
 
 // The old rule fills A from the first patch, so the second has a long push and needs the truck.
 const passage = """
@@ -12,43 +12,53 @@ const passage = """
   truck 20
   """
 
-fn with_tool(scene: fn()) {
-  scenarios.run(main, autostart: false, files: [("passage", passage)], scene)
-}
+pub fn with_tool(scene: fn()) { scenarios.run(main, autostart: false, scene: scene) }
 
-test "the whole report, from a file or standard input" with scenarios {
-  expected = CommandResult {
-    stdout: """
-         1       5
-      1  B . . b A +
-
-      A pile   a to pile A   ^ hauled   + split   # obstacle   = exit   @ drain
-
-      Row 1, column 6: 4 to A, 1 to B, 1 hauled
-
-      Units     Room  Old  New  Left
-      Pile A       4    4    4     0
-      Pile B       5    5    5     0
-      Hauled            1    1
-      All snow         10   10
-
-      Cost     Old  New
-      Pushing   29   21
-      Hauling   20   20
-      Total     49   41
-      Saved           8
-
-      """,
-  }
-
+// The answer is the same whether `input` is in a file or comes on standard input.
+fn expect_answer(input: Str, answer: CommandResult) {
   with_tool(() => {
-    expect run_command("passage") == expected
-    expect run_command("", input: passage) == expected
+    write_file("yard.txt", input)
+    expect run_command("yard.txt") == answer
+    expect run_command("", input: input) == answer
   })
 }
 
+pub fn expect_report(input: Str, stdout: Str) { expect_answer(input, CommandResult { stdout }) }
+
+pub fn expect_refusal(input: Str, message: Str) {
+  expect_answer(input, CommandResult { exit_code: 1, stderr: "snow: {message}\n" })
+}
+
+// Skips the command, for a test that needs many reports or only a part of one.
+pub fn report_on(input: Str) -> Text { report.write(yard_file.parse(input)) }
+
+test "the whole report, from a file or standard input" with scenarios {
+  stdout = """
+       1       5
+    1  B . . b A +
+
+    A pile   a to pile A   ^ hauled   + split   # obstacle   = exit   @ drain
+
+    Row 1, column 6: 4 to A, 1 to B, 1 hauled
+
+    Units     Room  Old  New  Left
+    Pile A       4    4    4     0
+    Pile B       5    5    5     0
+    Hauled            1    1
+    All snow         10   10
+
+    Cost     Old  New
+    Pushing   29   21
+    Hauling   20   20
+    Total     49   41
+    Saved           8
+
+    """
+  expect_report(passage, stdout)
+}
+
 test "a pile's leftover room is the new plan's" {
-  expect report.write(yard_file.parse(passage.replace("truck 20", "truck 4")))
+  expect report_on(passage.replace("truck 20", "truck 4"))
     .contains("Pile B       5    5    4     1\n")
 }
 
@@ -76,28 +86,26 @@ test "without a fall, ties are settled as they always were" {
     Row 2, column 2: 1 to A, 1 to C
 
     """
-  expect report.write(yard_file.parse(text)).cut_text("\nUnits").0 == expected
+  expect report_on(text).cut_text("\nUnits").0 == expected
 }
-
-fn report_on(sketch: Sketch) -> Text { report.write(yard_file.parse(sketch.file())) }
 
 test "a random yard's report reads back as one valid plan" (seed: u64) {
   sketch = random_sketch(seed, 16, each(12, 1_000_000_000))
-  expect_true_report(sketch, report_on(sketch))
+  expect_true_report(sketch, report_on(sketch.file()))
 }
 
 test "a random winter's report reads back as one valid plan" (seed: u64) {
   falls = random_falls(seed, 8, each(12, 1_000_000_000))
   text = falls.map(fall => fall.lines).join("")
-  expect_true_winter_report(falls, report.write(yard_file.parse(text)))
+  expect_true_winter_report(falls, report_on(text))
 }
 
 test "with parking, each fall's plans go around just what's parked at that fall" (seed: u64) {
   falls = with_parking(random_falls(seed, 8, each(12, 1_000_000_000)), seed)
-  expect_true_report(falls[0].yard, report.write(yard_file.parse(falls[0].lines)))
+  expect_true_report(falls[0].yard, report_on(falls[0].lines))
 
   text = falls.map(fall => fall.lines).join("")
-  expect_true_winter_report(falls, report.write(yard_file.parse(text)))
+  expect_true_winter_report(falls, report_on(text))
 }
 
 // The file grows by a random line at a time, and keeps each line that's accepted. So this doesn't
@@ -130,14 +138,14 @@ test "in any accepted file, every entered unit is piled or hauled, and counted" 
     }
   }
 
-  expect_all_snow(entered + fallen + depth * unparked.size, report.write(yard_file.parse(text)))
+  expect_all_snow(entered + fallen + depth * unparked.size, report_on(text))
 }
 
 test "small yards' reports read back, and between them have every kind of patch" {
   var reports = ""
   for seed in 0..200 {
     sketch = random_sketch(u64(seed), 6, 12)
-    printed = report_on(sketch)
+    printed = report_on(sketch.file())
     expect_true_report(sketch, printed)
     reports.add(printed)
   }
@@ -158,10 +166,7 @@ test "the command's report reads back with rows or columns past 100" with scenar
 }
 
 test "a pile on a drain is refused, and no plan is printed" with scenarios {
-  with_tool(() => {
-    expect run_command("", input: "1@\npile A at 1 2 room 5\ntruck 9")
-      == CommandResult { exit_code: 1, stderr: "snow: line 2: a pile can't sit on a drain\n" }
-  })
+  expect_refusal("1@\npile A at 1 2 room 5\ntruck 9", "line 2: a pile can't sit on a drain")
 }
 
 test "a map in pieces is refused at the first row after the gap" with scenarios {
@@ -182,10 +187,7 @@ test "a map in pieces is refused at the first row after the gap" with scenarios 
     (".33\npile A at 1 1 room 5\n  11.\ntruck 40\n", 3),
     ("truck 40\n.33\n// ###\n11.\npile A at 1 1 room 5\n", 4),
   )
-  stderr = "snow: line {line}: the map's rows must follow one another, with no line between\n"
-  with_tool(() => {
-    expect run_command("", input: input) == CommandResult { exit_code: 1, stderr }
-  })
+  expect_refusal(input, "line {line}: the map's rows must follow one another, with no line between")
 }
 
 test "a slanted map is refused at the first row that's indented differently" with scenarios {
@@ -194,14 +196,11 @@ test "a slanted map is refused at the first row that's indented differently" wit
     (" 12.\n ...\n\t..3\n\n ..\npile A at 1 3 room 9\ntruck 40\n", 3),
   )
   message = "this row isn't indented like the first; draw ground outside the yard with #"
-  with_tool(() => {
-    expect run_command("", input: input)
-      == CommandResult { exit_code: 1, stderr: "snow: line {line}: {message}\n" }
-  })
+  expect_refusal(input, "line {line}: {message}")
 }
 
 test "a slanted yard that's drawn with # keeps its snow from the pile" with scenarios {
-  text = "9.###\n##...\npile A at 2 3 room 20\ntruck 40\n"
+  input = "9.###\n##...\npile A at 2 3 room 20\ntruck 40\n"
   stdout = """
        1       5
     1  ^ . # # #
@@ -221,14 +220,11 @@ test "a slanted yard that's drawn with # keeps its snow from the pile" with scen
     Saved           0
 
     """
-  with_tool(() => {
-    write_file("yard.txt", text)
-    expect run_command("yard.txt") == CommandResult { stdout }
-  })
+  expect_report(input, stdout)
 }
 
 test "an evenly indented map starts at column 1" with scenarios {
-  text = "\u{feff}  5#.  // by the door\r\n  ...   \r\n"
+  input = "\u{feff}  5#.  // by the door\r\n  ...   \r\n"
     + "\r\n// the piles\r\n\tpile A at 1 3 room 3\r\n truck 10\r\n"
   stdout = """
        1
@@ -251,10 +247,7 @@ test "an evenly indented map starts at column 1" with scenarios {
     Saved           0
 
     """
-  with_tool(() => {
-    write_file("yard.txt", text)
-    expect run_command("yard.txt") == CommandResult { stdout }
-  })
+  expect_report(input, stdout)
 }
 
 test "without a fall, what a pile holds doesn't show in the report" with scenarios {
@@ -279,9 +272,7 @@ test "without a fall, what a pile holds doesn't show in the report" with scenari
     Saved           0
 
     """
-  with_tool(() => {
-    expect run_command("", input: input) == CommandResult { stdout }
-  })
+  expect_report(input, stdout)
 }
 
 test "today's snow is hauled to keep the room for a dearer fall" with scenarios {
@@ -339,9 +330,7 @@ test "today's snow is hauled to keep the room for a dearer fall" with scenarios 
     Saved         162
 
     """
-  with_tool(() => {
-    expect run_command("", input: input) == CommandResult { stdout }
-  })
+  expect_report(input, stdout)
 }
 
 test "a later snow line adds to the fall above it" with scenarios {
@@ -433,10 +422,7 @@ test "a later snow line adds to the fall above it" with scenarios {
     Saved          20
 
     """
-  with_tool(() => {
-    write_file("winter.txt", input)
-    expect run_command("winter.txt") == CommandResult { stdout }
-  })
+  expect_report(input, stdout)
 }
 
 test "a thaw frees no more room than a pile has snow" with scenarios {
@@ -521,9 +507,7 @@ test "a thaw frees no more room than a pile has snow" with scenarios {
     Saved           2
 
     """
-  with_tool(() => {
-    expect run_command("", input: input) == CommandResult { stdout }
-  })
+  expect_report(input, stdout)
 }
 
 test "a fall is hauled wherever its own price is lower than the push" with scenarios {
@@ -581,9 +565,7 @@ test "a fall is hauled wherever its own price is lower than the push" with scena
     Saved           1
 
     """
-  with_tool(() => {
-    expect run_command("", input: input) == CommandResult { stdout }
-  })
+  expect_report(input, stdout)
 }
 
 test "a winter with a mistake is refused" with scenarios {
@@ -601,10 +583,7 @@ test "a winter with a mistake is refused" with scenarios {
       "line 4: expected fall DEPTH or fall DEPTH after thaw UNITS",
     ),
   )
-  with_tool(() => {
-    expect run_command("", input: input)
-      == CommandResult { exit_code: 1, stderr: "snow: {message}\n" }
-  })
+  expect_refusal(input, message)
 }
 
 test "snow is pushed around what's parked" with scenarios {
@@ -637,9 +616,7 @@ test "snow is pushed around what's parked" with scenarios {
     Saved           0
 
     """
-  with_tool(() => {
-    expect run_command("", input: input) == CommandResult { stdout }
-  })
+  expect_report(input, stdout)
 }
 
 test "a drain that's parked on at one fall gets only its own snow at the next" with scenarios {
@@ -720,9 +697,7 @@ test "a drain that's parked on at one fall gets only its own snow at the next" w
     Saved           0
 
     """
-  with_tool(() => {
-    expect run_command("", input: input) == CommandResult { stdout }
-  })
+  expect_report(input, stdout)
 }
 
 test "parking may overlap and wall a pile off, for today alone" with scenarios {
@@ -789,9 +764,7 @@ test "parking may overlap and wall a pile off, for today alone" with scenarios {
     Saved           0
 
     """
-  with_tool(() => {
-    expect run_command("", input: input) == CommandResult { stdout }
-  })
+  expect_report(input, stdout)
 }
 
 test "today's snow goes to the pile that will be walled off" with scenarios {
@@ -853,9 +826,7 @@ test "today's snow goes to the pile that will be walled off" with scenarios {
     Saved          46
 
     """
-  with_tool(() => {
-    expect run_command("", input: input) == CommandResult { stdout }
-  })
+  expect_report(input, stdout)
 }
 
 test "a pile that's walled off still thaws" {
@@ -867,7 +838,7 @@ test "a pile that's walled off still thaws" {
     parked from 1 2 to 1 2
     fall 1
     """
-  piles = report.write(yard_file.parse(text)).lines().filter(line => line.starts_with("Pile A"))
+  piles = report_on(text).lines().filter(line => line.starts_with("Pile A"))
   expect piles == [
     "Pile A       0    0     0",
     "Pile A       2    0     2",
@@ -889,10 +860,7 @@ test "a mistake in parking is refused" with scenarios {
     ("..2\n...\ntruck 40\nparked from 2 1 to 3 1\n", "line 4: row 3, column 1 is off the map"),
     ("..2\ntruck 40\nparked at 1 1\n", "line 3: expected parked from ROW COLUMN to ROW COLUMN"),
   )
-  with_tool(() => {
-    expect run_command("", input: input)
-      == CommandResult { exit_code: 1, stderr: "snow: {message}\n" }
-  })
+  expect_refusal(input, message)
 }
 
 test "parking on snow that was entered is refused" with scenarios {
@@ -922,10 +890,7 @@ test "parking on snow that was entered is refused" with scenarios {
       "line 5: snow can't lie on an obstacle",
     ),
   )
-  with_tool(() => {
-    expect run_command("", input: input)
-      == CommandResult { exit_code: 1, stderr: "snow: {message}\n" }
-  })
+  expect_refusal(input, message)
 }
 
 test "a digit 0 and an earlier snow 0 may be parked on" with scenarios {
@@ -955,9 +920,7 @@ test "a digit 0 and an earlier snow 0 may be parked on" with scenarios {
     Saved           0
 
     """
-  with_tool(() => {
-    expect run_command("", input: input) == CommandResult { stdout }
-  })
+  expect_report(input, stdout)
 }
 
 test "a fall's own depth and another fall's snow don't stop parking" with scenarios {
@@ -1019,9 +982,7 @@ test "a fall's own depth and another fall's snow don't stop parking" with scenar
     Saved           0
 
     """
-  with_tool(() => {
-    expect run_command("", input: input) == CommandResult { stdout }
-  })
+  expect_report(input, stdout)
 }
 
 test "a missing file, a wrong option and help" with scenarios {
