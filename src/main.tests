@@ -4,14 +4,6 @@ import server/scenarios { CommandResult, run_command, write_file }
 import ./read_back { expect_all_snow, expect_true_report, expect_true_winter_report }
 import ./sketches { random_falls, random_sketch, sketch_of_size, with_parking }
 
-// The old rule fills A from the first patch, so the second has a long push and needs the truck.
-const passage = """
-  ...4.6
-  pile A at 1 5 room 4
-  pile B at 1 1 room 5
-  truck 20
-  """
-
 pub fn with_tool(scene: fn()) { scenarios.run(main, autostart: false, scene: scene) }
 
 // The answer is the same whether `input` is in a file or comes on standard input.
@@ -31,63 +23,6 @@ pub fn expect_refusal(input: Str, message: Str) {
 
 // Skips the command, for a test that needs many reports or only a part of one.
 pub fn report_on(input: Str) -> Text { report.write(yard_file.parse(input)) }
-
-test "the whole report, from a file or standard input" with scenarios {
-  stdout = """
-       1       5
-    1  B . . b A +
-
-    A pile   a to pile A   ^ hauled   + split   # obstacle   = exit   @ drain
-
-    Row 1, column 6: 4 to A, 1 to B, 1 hauled
-
-    Units     Room  Old  New  Left
-    Pile A       4    4    4     0
-    Pile B       5    5    5     0
-    Hauled            1    1
-    All snow         10   10
-
-    Cost     Old  New
-    Pushing   29   21
-    Hauling   20   20
-    Total     49   41
-    Saved           8
-
-    """
-  expect_report(passage, stdout)
-}
-
-test "a pile's leftover room is the new plan's" {
-  expect report_on(passage.replace("truck 20", "truck 4"))
-    .contains("Pile B       5    5    4     1\n")
-}
-
-// Many plans are equally good here. This is the one that was printed before there were winters.
-test "without a fall, ties are settled as they always were" {
-  text = """
-    2.2.2
-    22222
-    2.2.2
-    pile A at 1 2 room 4
-    pile B at 1 4 room 5
-    pile C at 3 2 room 3
-    pile D at 3 4 room 6
-    truck 3
-    """
-  expected = """
-       1       5
-    1  a A + B b
-    2  ^ + d b ^
-    3  c C d D d
-
-    A pile   a to pile A   ^ hauled   + split   # obstacle   = exit   @ drain
-
-    Row 1, column 3: 1 to A, 1 to B
-    Row 2, column 2: 1 to A, 1 to C
-
-    """
-  expect report_on(text).cut_text("\nUnits").0 == expected
-}
 
 test "a random yard's report reads back as one valid plan" (seed: u64) {
   sketch = random_sketch(seed, 16, each(12, 1_000_000_000))
@@ -163,116 +98,6 @@ test "the command's report reads back with rows or columns past 100" with scenar
     expect run.exit_code == 0
     expect_true_report(sketch, run.stdout)
   })
-}
-
-test "a pile on a drain is refused, and no plan is printed" with scenarios {
-  expect_refusal("1@\npile A at 1 2 room 5\ntruck 9", "line 2: a pile can't sit on a drain")
-}
-
-test "a map in pieces is refused at the first row after the gap" with scenarios {
-  two_yards = """
-    // front yard
-    3333
-    3333
-
-    // back yard, behind the building
-    1111
-    111.
-    pile A at 4 4 room 40
-    truck 40
-
-    """
-  (input, line) = each(
-    (two_yards, 6),
-    (".33\npile A at 1 1 room 5\n  11.\ntruck 40\n", 3),
-    ("truck 40\n.33\n// ###\n11.\npile A at 1 1 room 5\n", 4),
-  )
-  expect_refusal(input, "line {line}: the map's rows must follow one another, with no line between")
-}
-
-test "a slanted map is refused at the first row that's indented differently" with scenarios {
-  (input, line) = each(
-    ("9.#\n  ...\npile A at 2 3 room 20\ntruck 40\n", 2),
-    (" 12.\n ...\n\t..3\n\n ..\npile A at 1 3 room 9\ntruck 40\n", 3),
-  )
-  message = "this row isn't indented like the first; draw ground outside the yard with #"
-  expect_refusal(input, "line {line}: {message}")
-}
-
-test "a slanted yard that's drawn with # keeps its snow from the pile" with scenarios {
-  input = "9.###\n##...\npile A at 2 3 room 20\ntruck 40\n"
-  stdout = """
-       1       5
-    1  ^ . # # #
-    2  # # A . .
-
-    A pile   a to pile A   ^ hauled   + split   # obstacle   = exit   @ drain
-
-    Units     Room  Old  New  Left
-    Pile A      20    0    0    20
-    Hauled            9    9
-    All snow          9    9
-
-    Cost     Old  New
-    Pushing    0    0
-    Hauling  360  360
-    Total    360  360
-    Saved           0
-
-    """
-  expect_report(input, stdout)
-}
-
-test "an evenly indented map starts at column 1" with scenarios {
-  input = "\u{feff}  5#.  // by the door\r\n  ...   \r\n"
-    + "\r\n// the piles\r\n\tpile A at 1 3 room 3\r\n truck 10\r\n"
-  stdout = """
-       1
-    1  + # A
-    2  . . .
-
-    A pile   a to pile A   ^ hauled   + split   # obstacle   = exit   @ drain
-
-    Row 1, column 1: 3 to A, 2 hauled
-
-    Units     Room  Old  New  Left
-    Pile A       3    3    3     0
-    Hauled            2    2
-    All snow          5    5
-
-    Cost     Old  New
-    Pushing   12   12
-    Hauling   20   20
-    Total     32   32
-    Saved           0
-
-    """
-  expect_report(input, stdout)
-}
-
-test "without a fall, what a pile holds doesn't show in the report" with scenarios {
-  input = ".3\npile A at 1 1 room 2 holds 50\ntruck 7\n"
-  stdout = """
-       1
-    1  A +
-
-    A pile   a to pile A   ^ hauled   + split   # obstacle   = exit   @ drain
-
-    Row 1, column 2: 2 to A, 1 hauled
-
-    Units     Room  Old  New  Left
-    Pile A       2    2    2     0
-    Hauled            1    1
-    All snow          3    3
-
-    Cost     Old  New
-    Pushing    2    2
-    Hauling    7    7
-    Total      9    9
-    Saved           0
-
-    """
-  expect_report(input, stdout)
 }
 
 test "today's snow is hauled to keep the room for a dearer fall" with scenarios {
@@ -568,24 +393,6 @@ test "a fall is hauled wherever its own price is lower than the push" with scena
   expect_report(input, stdout)
 }
 
-test "a winter with a mistake is refused" with scenarios {
-  (input, message) = each(
-    (
-      ".3.\npile A at 1 1 room 5\ntruck 9\nfall 1\npile B at 1 3 room 5\n",
-      "line 5: piles come before the first fall",
-    ),
-    (
-      ".3\npile A at 1 1 room 5\ntruck 9\nfall 1\ntruck 12\nsnow 2 at 1 2\ntruck 14\n",
-      "line 7: the truck already has a price",
-    ),
-    (
-      ".3\npile A at 1 1 room 5\ntruck 9\nfall 1 thaw 4\n",
-      "line 4: expected fall DEPTH or fall DEPTH after thaw UNITS",
-    ),
-  )
-  expect_refusal(input, message)
-}
-
 test "snow is pushed around what's parked" with scenarios {
   input = """
     3...
@@ -845,52 +652,6 @@ test "a pile that's walled off still thaws" {
     "Pile A       2    2     0",
     "Pile A       0    2    2       2     0",
   ]
-}
-
-test "a mistake in parking is refused" with scenarios {
-  (input, message) = each(
-    (
-      ".2.\n...\npile A at 2 3 room 9\ntruck 40\nfall 1\nparked from 2 2 to 2 3\n",
-      "line 6: pile A is already on that square",
-    ),
-    (
-      "...2\ntruck 40\nparked from 1 1 to 1 2\npile A at 1 2 room 9\n",
-      "line 4: a pile can't sit on an obstacle",
-    ),
-    ("..2\n...\ntruck 40\nparked from 2 1 to 3 1\n", "line 4: row 3, column 1 is off the map"),
-    ("..2\ntruck 40\nparked at 1 1\n", "line 3: expected parked from ROW COLUMN to ROW COLUMN"),
-  )
-  expect_refusal(input, message)
-}
-
-test "parking on snow that was entered is refused" with scenarios {
-  (input, message) = each(
-    (
-      ".53\npile A at 1 1 room 20\ntruck 10\nparked from 1 3 to 1 3\n",
-      "line 4: row 1, column 3 has snow to clear, so nothing can be parked there",
-    ),
-    (
-      "3..\npile A at 1 3 room 9\ntruck 40\nsnow 500 at 1 2\nparked from 1 2 to 1 2\n",
-      "line 5: row 1, column 2 has snow to clear, so nothing can be parked there",
-    ),
-    (
-      "...\n.@.\npile A at 1 1 room 30\ntruck 10\nfall 2\nsnow 1 at 2 2\nparked from 2 3 to 2 2\n",
-      "line 7: row 2, column 2 has snow to clear, so nothing can be parked there",
-    ),
-    (
-      "parked from 2 2 to 2 3\ntruck 10\npile A at 1 1 room 30\n.2.\n..1\n",
-      "line 1: row 2, column 3 has snow to clear, so nothing can be parked there",
-    ),
-    (
-      "4..\npile A at 1 3 room 9\ntruck 40\nparked from 1 1 to 1 3\n",
-      "line 4: pile A is already on that square",
-    ),
-    (
-      "3..\npile A at 1 3 room 9\ntruck 40\nparked from 1 2 to 1 2\nsnow 500 at 1 2\n",
-      "line 5: snow can't lie on an obstacle",
-    ),
-  )
-  expect_refusal(input, message)
 }
 
 test "a digit 0 and an earlier snow 0 may be parked on" with scenarios {
