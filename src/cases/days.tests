@@ -142,3 +142,91 @@ test "an evenly indented map starts at column 1" with scenarios {
     """
   expect_report(input, stdout)
 }
+
+test "a ruled line that fits the map is a row of exits, and opens a way around the wall"
+    with scenarios {
+  input = """
+    3#..
+    .#..
+    ====
+    pile A at 1 4 room 9
+    truck 40
+
+    """
+  stdout = """
+       1
+    1  a # . A
+    2  . # . .
+    3  = = = =
+
+    A pile   a to pile A   ^ hauled   + split   # obstacle   = exit   @ drain
+
+    Units     Room  Old  New  Left
+    Pile A       9    3    3     6
+    Hauled            0    0
+    All snow          3    3
+
+    Cost     Old  New
+    Pushing   21   21
+    Hauling    0    0
+    Total     21   21
+    Saved           0
+
+    """
+  expect_report(input, stdout)
+}
+
+test "a tall yard's rows line up, and snow on a pile, an exit or a drain is listed" with scenarios {
+  input = """
+    ..........
+    .########.
+    .########.
+    .########.
+    .########.
+    .########.
+    .########.
+    .########.
+    .########.
+    =........@
+    pile A at 1 1 room 9
+    pile B at 1 10 room 2
+    snow 1 at 1 1
+    snow 4 at 10 1
+    snow 5 at 10 10
+    truck 9
+
+    """
+  stdout = """
+        1       5        10
+     1  A . . . . . . . . B
+     2  . # # # # # # # # .
+     3  . # # # # # # # # .
+     4  . # # # # # # # # .
+     5  . # # # # # # # # .
+     6  . # # # # # # # # .
+     7  . # # # # # # # # .
+     8  . # # # # # # # # .
+     9  . # # # # # # # # .
+    10  = . . . . . . . . @
+
+    A pile   a to pile A   ^ hauled   + split   # obstacle   = exit   @ drain
+
+    Row 1, column 1: 1 to A
+    Row 10, column 1: 4 to A
+    Row 10, column 10: 2 to B, 3 hauled
+
+    Units     Room  Old  New  Left
+    Pile A       9    8    5     4
+    Pile B       2    2    2     0
+    Hauled            0    3
+    All snow         10   10
+
+    Cost     Old  New
+    Pushing  108   54
+    Hauling    0   27
+    Total    108   81
+    Saved          27
+
+    """
+  expect_report(input, stdout)
+}

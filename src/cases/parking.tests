@@ -1,6 +1,6 @@
 // Reports for yards in which something is parked.
 import server/scenarios
-import ../main { expect_report, report_on }
+import ../main { expect_report }
 
 test "snow is pushed around what's parked" with scenarios {
   input = """
@@ -337,20 +337,77 @@ test "today's snow goes to the pile that will be walled off" with scenarios {
   expect_report(input, stdout)
 }
 
-test "a pile that's walled off still thaws" {
-  text = """
+test "a pile that's walled off still thaws" with scenarios {
+  input = """
     ...
     pile A at 1 1 room 0 holds 5
     truck 9
     fall 1 after thaw 2
     parked from 1 2 to 1 2
     fall 1
+
     """
-  piles = report_on(text).lines().filter(line => line.starts_with("Pile A"))
-  expect piles == [
-    "Pile A       0    0     0",
-    "Pile A       2    0     2",
-    "Pile A       2    2     0",
-    "Pile A       0    2    2       2     0",
-  ]
+  stdout = """
+    Today
+       1
+    1  A . .
+
+    A pile   a to pile A   ^ hauled   + split   # obstacle   = exit   @ drain
+
+    Units     Room  New  Left
+    Pile A       0    0     0
+    Hauled            0
+    All snow          0
+
+    Cost     New
+    Pushing    0
+    Hauling    0
+    Total      0
+
+    Fall 1
+       1
+    1  A # ^
+
+    A pile   a to pile A   ^ hauled   + split   # obstacle   = exit   @ drain
+
+    Units     Room  New  Left
+    Pile A       2    0     2
+    Hauled            1
+    All snow          1
+
+    Cost     New
+    Pushing    0
+    Hauling    9
+    Total      9
+
+    Fall 2
+       1
+    1  A a a
+
+    A pile   a to pile A   ^ hauled   + split   # obstacle   = exit   @ drain
+
+    Units     Room  New  Left
+    Pile A       2    2     0
+    Hauled            0
+    All snow          2
+
+    Cost     New
+    Pushing    3
+    Hauling    0
+    Total      3
+
+    Winter
+    Units     Room  Old  New  Melted  Left
+    Pile A       0    2    2       2     0
+    Hauled            1    1
+    All snow          3    3
+
+    Cost     Old  New
+    Pushing    3    3
+    Hauling    9    9
+    Total     12   12
+    Saved           0
+
+    """
+  expect_report(input, stdout)
 }

@@ -33,7 +33,22 @@ test "a slanted map is refused at the first row that's indented differently" wit
 }
 
 test "a pile on a drain is refused, and no plan is printed" with scenarios {
-  expect_refusal("1@\npile A at 1 2 room 5\ntruck 9", "line 2: a pile can't sit on a drain")
+  input = "1@\npile A at 1 2 room 5\ntruck 9" + each("", "\n")
+  expect_refusal(input, "line 2: a pile can't sit on a drain")
+}
+
+test "a statement that isn't understood is refused with what was expected" with scenarios {
+  (input, message) = each(
+    (
+      ".3\npile A at 1 1 room 5 has 2\ntruck 9\n",
+      "line 2: expected pile LETTER at ROW COLUMN room UNITS, and perhaps holds UNITS",
+    ),
+    (
+      ".3\npile A at 1 1 room 5\ntruck 9\nvan from 1 2 to 1 2\n",
+      "line 4: expected truck, pile, snow, fall, parked or a row of the map",
+    ),
+  )
+  expect_refusal(input, message)
 }
 
 test "a winter with a mistake is refused" with scenarios {
@@ -59,6 +74,10 @@ test "a mistake in parking is refused" with scenarios {
     (
       ".2.\n...\npile A at 2 3 room 9\ntruck 40\nfall 1\nparked from 2 2 to 2 3\n",
       "line 6: pile A is already on that square",
+    ),
+    (
+      "...\n...\npile Q at 1 1 room 5\npile K at 2 3 room 5\ntruck 9\nparked from 1 1 to 2 3\n",
+      "line 6: pile K is already on that square",
     ),
     (
       "...2\ntruck 40\nparked from 1 1 to 1 2\npile A at 1 2 room 9\n",

@@ -294,3 +294,61 @@ test "a fall is hauled wherever its own price is lower than the push" with scena
     """
   expect_report(input, stdout)
 }
+
+test "a winter's costs may pass 64 bits" with scenarios {
+  input = """
+    .....................
+    pile A at 1 1 room 1000000000
+    truck 5
+    fall 1000000000
+    truck 1000000000
+
+    """
+  stdout = """
+    Today
+       1       5        10        15        20
+    1  A . . . . . . . . . . . . . . . . . . . .
+
+    A pile   a to pile A   ^ hauled   + split   # obstacle   = exit   @ drain
+
+    Units           Room  New        Left
+    Pile A    1000000000    0  1000000000
+    Hauled                  0
+    All snow                0
+
+    Cost     New
+    Pushing    0
+    Hauling    0
+    Total      0
+
+    Fall 1
+       1       5        10        15        20
+    1  A a ^ ^ ^ ^ ^ ^ ^ ^ ^ ^ ^ ^ ^ ^ ^ ^ ^ ^ ^
+
+    A pile   a to pile A   ^ hauled   + split   # obstacle   = exit   @ drain
+
+    Units           Room          New  Left
+    Pile A    1000000000   1000000000     0
+    Hauled                19000000000
+    All snow              20000000000
+
+    Cost                      New
+    Pushing            1000000000
+    Hauling  19000000000000000000
+    Total    19000000001000000000
+
+    Winter
+    Units           Room          Old          New  Melted  Left
+    Pile A    1000000000   1000000000   1000000000       0     0
+    Hauled                19000000000  19000000000
+    All snow              20000000000  20000000000
+
+    Cost                      Old                   New
+    Pushing            1000000000            1000000000
+    Hauling  19000000000000000000  19000000000000000000
+    Total    19000000001000000000  19000000001000000000
+    Saved                                             0
+
+    """
+  expect_report(input, stdout)
+}
