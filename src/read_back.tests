@@ -1,6 +1,6 @@
 // Reads a printed report as a caretaker would, and holds it against the yard that it's for. Nothing
 // here calls the program's code.
-import ./sketches { Sketch, SketchFall, Spot }
+import ./sketches { Scene, Sketch, Spot }
 
 // Where snow goes: a pile's capital letter, or this.
 const truck = '^'
@@ -14,14 +14,16 @@ type Distances = Map<Char, Map<Spot, Int>>
 // beside those of the nearest-pile rule.
 pub fn expect_true_report(sketch: Sketch, report: Str) {
   parts = report.split_text("\n\n").list()
-  distances = distances_in(sketch)
-  new_moves = read_moves(sketch, distances, parts)
-  expect_piles_used_well(sketch, distances, new_moves)
+  scene = sketch.scene_at(0)
+  distances = distances_in(sketch, scene)
+  new_moves = read_moves(sketch, scene, distances, parts)
+  expect_piles_used_well(sketch, scene, distances, new_moves)
 
-  old_moves = nearest_pile_moves(sketch, distances)
-  expect cells(parts[parts.size - 2]) == units_rows(sketch, old_moves, new_moves)
+  room = Map.of(sketch.piles, pile => (pile.letter, pile.room))
+  old_moves = nearest_pile_moves(scene, distances, room)
+  expect cells(parts[parts.size - 2]) == units_rows(sketch, scene, old_moves, new_moves)
   expect cells(parts[parts.size - 1])
-    == cost_rows(costs(sketch, distances, old_moves), costs(sketch, distances, new_moves))
+    == cost_rows(costs(scene, distances, old_moves), costs(scene, distances, new_moves))
 }
 
 // In the last table of units, each plan piles or hauls just this much, and counts it as all the
@@ -56,10 +58,11 @@ fn Tally.add(edit self, units: Int) {
 }
 
 // The same for each fall's section, and the last section has their sums.
-pub fn expect_true_winter_report(falls: [SketchFall], report: Str) {
-  today = falls[0].yard
-  distances = falls.map(fall => distances_in(fall.yard))
-  start = today.piles.map(pile => Tally { letter: pile.letter, room: pile.room, held: pile.holds })
+pub fn expect_true_winter_report(sketch: Sketch, report: Str) {
+  falls = sketch.falls
+  scenes = List.filled_by(falls.size, at => sketch.scene_at(at))
+  distances = scenes.map(scene => distances_in(sketch, scene))
+  start = sketch.piles.map(pile => Tally { letter: pile.letter, room: pile.room, held: pile.holds })
   var old_piles = copy start, new_piles = copy start
   var old_moves = List<List<Move>>(), new_moves = List<List<Move>>()
 
@@ -68,14 +71,14 @@ pub fn expect_true_winter_report(falls: [SketchFall], report: Str) {
     heading = if at + 1 < falls.size { "\n\nFall {at + 1}\n" } else { "\n\nWinter\n" }
     (section, some(later)) = rest.cut_text(heading) else panic("a heading is missing")
     rest = later
-    new_moves.push(read_section(fall, distances[at], section, edit new_piles))
-    old_moves.push(nearest_pile_fall(fall, distances[at], edit old_piles))
+    new_moves.push(read_section(sketch, at, distances[at], section, edit new_piles))
+    old_moves.push(nearest_pile_fall(fall.thaw, scenes[at], distances[at], edit old_piles))
   }
 
-  for at, fall in falls {
+  for at, scene in scenes {
     for pile in start {
-      if is_hauled_past(pile.letter, fall.yard, distances[at], new_moves[at]) {
-        expect one_more_overfills(pile, falls, new_moves, at)
+      if is_hauled_past(pile.letter, scene, distances[at], new_moves[at]) {
+        expect one_more_overfills(pile, sketch, new_moves, at)
       }
     }
   }
@@ -88,67 +91,61 @@ pub fn expect_true_winter_report(falls: [SketchFall], report: Str) {
 
   old_hauled = old_moves.sum(moves => units_to(truck, moves))
   new_hauled = new_moves.sum(moves => units_to(truck, moves))
-  snow = falls.sum(fall => fall.yard.snow.values().sum())
+  snow = scenes.sum(scene => scene.snow.values().sum())
   rows += ["Hauled {old_hauled} {new_hauled}", "All snow {snow} {snow}", ""]
   rows += cost_rows(
-    winter_costs(falls, distances, old_moves),
-    winter_costs(falls, distances, new_moves),
+    winter_costs(scenes, distances, old_moves),
+    winter_costs(scenes, distances, new_moves),
   )
   expect cells(rest) == rows
 }
 
 fn read_section(
-  fall: SketchFall,
+  sketch: Sketch,
+  at: Size,
   distances: Distances,
   section: Str,
   edit piles: List<Tally>,
 ) -> List<Move> {
   parts = section.split_text("\n\n").list()
-  moves = read_moves(fall.yard, distances, parts)
+  scene = sketch.scene_at(at)
+  moves = read_moves(sketch, scene, distances, parts)
 
   var rows: List<Text> = ["Units Room New Left"]
   for edit pile in piles {
     load = units_to(pile.letter, moves)
-    pile.thaw(fall.thaw)
+    pile.thaw(sketch.falls[at].thaw)
     expect load <= pile.room
     rows.push("Pile {pile.letter} {pile.room} {load} {pile.room - load}")
     pile.add(load)
   }
 
-  rows += ["Hauled {units_to(truck, moves)}", "All snow {fall.yard.snow.values().sum()}"]
+  rows += ["Hauled {units_to(truck, moves)}", "All snow {scene.snow.values().sum()}"]
   expect cells(parts[parts.size - 2]) == rows
 
-  (pushing, hauling) = costs(fall.yard, distances, moves)
+  (pushing, hauling) = costs(scene, distances, moves)
   expect cells(parts[parts.size - 1])
     == ["Cost New", "Pushing {pushing}", "Hauling {hauling}", "Total {pushing + hauling}"]
   moves
 }
 
 fn nearest_pile_fall(
-  fall: SketchFall,
+  thaw: Int,
+  scene: Scene,
   distances: Distances,
   edit piles: List<Tally>,
 ) -> List<Move> {
-  var yard = copy fall.yard
-  for at in 0..piles.size {
-    piles[at].thaw(fall.thaw)
-    yard.piles[at].room = piles[at].room
-  }
+  for edit pile in piles { pile.thaw(thaw) }
 
-  moves = nearest_pile_moves(yard, distances)
+  moves = nearest_pile_moves(scene, distances, Map.of(piles, pile => (pile.letter, pile.room)))
   for edit pile in piles { pile.add(units_to(pile.letter, moves)) }
 
   moves
 }
 
-fn one_more_overfills(
-  start: Tally,
-  falls: [SketchFall],
-  moves: [List<Move>],
-  extra_at: Int,
-) -> Bool {
+fn one_more_overfills(start: Tally, sketch: Sketch, moves: [List<Move>], extra_at: Int) -> Bool {
   var pile = copy start
-  for at, fall in falls {
+  for at, fall in sketch.falls {
     pile.thaw(fall.thaw)
     pile.add(units_to(pile.letter, moves[at]))
     if at == extra_at { pile.add(1) }
@@ -158,26 +155,26 @@ fn one_more_overfills(
   false
 }
 
-fn winter_costs(falls: [SketchFall], distances: [Distances], moves: [List<Move>]) -> (i128, i128) {
+fn winter_costs(scenes: [Scene], distances: [Distances], moves: [List<Move>]) -> (i128, i128) {
   var total = (i128(0), i128(0))
-  for at, fall in falls {
-    (pushing, hauling) = costs(fall.yard, distances[at], moves[at])
+  for at, scene in scenes {
+    (pushing, hauling) = costs(scene, distances[at], moves[at])
     total = (total.0 + pushing, total.1 + hauling)
   }
 
   total
 }
 
-fn distances_in(sketch: Sketch) -> Distances {
-  Map.of(sketch.piles, pile => (pile.letter, sketch.steps_to(pile.spot)))
+fn distances_in(sketch: Sketch, scene: Scene) -> Distances {
+  Map.of(sketch.piles, pile => (pile.letter, scene.steps_to(pile.spot)))
 }
 
 // `parts` has the map, the legend, any list, and the two tables.
-fn read_moves(sketch: Sketch, distances: Distances, parts: [Str]) -> List<Move> {
+fn read_moves(sketch: Sketch, scene: Scene, distances: Distances, parts: [Str]) -> List<Move> {
   expect parts.size is 4 | 5
   notes = if parts.size == 5 { read_notes(parts[2]) } else { [] }
-  moves = read_plan(sketch, read_map(parts[0]), notes)
-  expect_cleared(sketch, distances, moves)
+  moves = read_plan(sketch, scene, read_map(parts[0]), notes)
+  expect_cleared(scene, distances, moves)
   moves
 }
 
@@ -227,13 +224,13 @@ fn read_notes(list: Str) -> List<Move> {
 }
 
 // A patch is either lettered on the map or listed below it, and never both.
-fn read_plan(sketch: Sketch, symbols: Map<Spot, Char>, notes: [Move]) -> List<Move> {
-  expect symbols.keys() == sketch.ground.keys()
+fn read_plan(sketch: Sketch, scene: Scene, symbols: Map<Spot, Char>, notes: [Move]) -> List<Move> {
+  expect symbols.keys() == scene.ground.keys()
 
   var moves = copy notes
   for spot, symbol in symbols {
-    units = sketch.snow_at(spot)
-    bare = sketch.pile_at(spot)?.letter else sketch.ground.get(spot) else panic("off the map")
+    units = scene.snow_at(spot)
+    bare = sketch.pile_at(spot)?.letter else scene.ground.get(spot) else panic("off the map")
     listed = notes.count(move => move.from == spot)
     if bare != '.' or units == 0 {
       expect symbol == bare
@@ -248,8 +245,8 @@ fn read_plan(sketch: Sketch, symbols: Map<Spot, Char>, notes: [Move]) -> List<Mo
   moves
 }
 
-fn expect_cleared(sketch: Sketch, distances: Distances, moves: [Move]) {
-  var left = copy sketch.snow
+fn expect_cleared(scene: Scene, distances: Distances, moves: [Move]) {
+  var left = copy scene.snow
   for move in moves {
     expect move.units > 0 and left.has(move.from)
     expect move.to == truck or steps(distances, move.from, move.to) is not none
@@ -259,25 +256,25 @@ fn expect_cleared(sketch: Sketch, distances: Distances, moves: [Move]) {
   expect left.all((_, units) => units == 0)
 }
 
-fn expect_piles_used_well(sketch: Sketch, distances: Distances, moves: [Move]) {
+fn expect_piles_used_well(sketch: Sketch, scene: Scene, distances: Distances, moves: [Move]) {
   for pile in sketch.piles {
     load = units_to(pile.letter, moves)
     expect load <= pile.room
-    expect load == pile.room or not is_hauled_past(pile.letter, sketch, distances, moves)
+    expect load == pile.room or not is_hauled_past(pile.letter, scene, distances, moves)
   }
 }
 
-fn is_hauled_past(letter: Char, sketch: Sketch, distances: Distances, moves: [Move]) -> Bool {
+fn is_hauled_past(letter: Char, scene: Scene, distances: Distances, moves: [Move]) -> Bool {
   moves.any(move => {
     move.to == truck
       and steps(distances, move.from, letter) is some(push)
-      and push <= sketch.truck_price
+      and push <= scene.truck_price
   })
 }
 
-fn nearest_pile_moves(sketch: Sketch, distances: Distances) -> List<Move> {
-  var moves = List<Move>(), room = Map.of(sketch.piles, pile => (pile.letter, pile.room))
-  for from, snow in sketch.snow {
+fn nearest_pile_moves(scene: Scene, distances: Distances, take room: Map<Char, Int>) -> List<Move> {
+  var moves = List<Move>()
+  for from, snow in scene.snow {
     var left = snow
     in_reach = room.keys().filter_map(to => steps(distances, from, to).map(push => (push, to)))
     for (_, to) in in_reach.sorted() {
@@ -294,7 +291,7 @@ fn nearest_pile_moves(sketch: Sketch, distances: Distances) -> List<Move> {
   moves
 }
 
-fn units_rows(sketch: Sketch, old_moves: [Move], new_moves: [Move]) -> List<Text> {
+fn units_rows(sketch: Sketch, scene: Scene, old_moves: [Move], new_moves: [Move]) -> List<Text> {
   var rows: List<Text> = ["Units Room Old New Left"]
   for pile in sketch.piles {
     old_load = units_to(pile.letter, old_moves)
@@ -302,7 +299,7 @@ fn units_rows(sketch: Sketch, old_moves: [Move], new_moves: [Move]) -> List<Text
     rows.push("Pile {pile.letter} {pile.room} {old_load} {new_load} {pile.room - new_load}")
   }
 
-  snow = sketch.snow.values().sum()
+  snow = scene.snow.values().sum()
   rows.push("Hauled {units_to(truck, old_moves)} {units_to(truck, new_moves)}")
   rows.push("All snow {snow} {snow}")
   rows
@@ -324,13 +321,13 @@ fn cost_rows(old_costs: (i128, i128), new_costs: (i128, i128)) -> List<Text> {
 }
 
 // Returns the costs of pushing and of hauling.
-fn costs(sketch: Sketch, distances: Distances, moves: [Move]) -> (i128, i128) {
+fn costs(scene: Scene, distances: Distances, moves: [Move]) -> (i128, i128) {
   var pushing = i128(0)
   for move in moves {
     if steps(distances, move.from, move.to) is some(push) { pushing += i128(move.units) * push }
   }
 
-  (pushing, i128(units_to(truck, moves)) * sketch.truck_price)
+  (pushing, i128(units_to(truck, moves)) * scene.truck_price)
 }
 
 fn steps(distances: Distances, from: Spot, to: Char) -> Int? { (try distances.get(to)).get(from) }

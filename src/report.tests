@@ -3,7 +3,9 @@ import random
 import server/scenarios { run_command }
 import ./main { report_on, with_tool }
 import ./read_back { expect_all_snow, expect_true_report, expect_true_winter_report }
-import ./sketches { random_falls, random_sketch, sketch_of_size, with_parking }
+import ./sketches {
+  Parking, Sketch, random_sketch, random_winter_sketch, sketch_of_size, with_parking,
+}
 
 test "a random yard's report reads back as one valid plan" (seed: u64) {
   sketch = random_sketch(seed, 16, each(12, 1_000_000_000))
@@ -35,17 +37,15 @@ test "the command's report reads back with rows or columns past 100" with scenar
 }
 
 test "a random winter's report reads back as one valid plan" (seed: u64) {
-  falls = random_falls(seed, 8, each(12, 1_000_000_000))
-  text = falls.map(fall => fall.lines).join("")
-  expect_true_winter_report(falls, report_on(text))
+  sketch = random_winter_sketch(seed, 8, each(12, 1_000_000_000))
+  expect_true_winter_report(sketch, report_on(sketch.file()))
 }
 
 test "with parking, each fall's plans go around just what's parked at that fall" (seed: u64) {
-  falls = with_parking(random_falls(seed, 8, each(12, 1_000_000_000)), seed)
-  expect_true_report(falls[0].yard, report_on(falls[0].lines))
-
-  text = falls.map(fall => fall.lines).join("")
-  expect_true_winter_report(falls, report_on(text))
+  winter = with_parking(random_winter_sketch(seed, 8, each(12, 1_000_000_000)), seed)
+  day = Sketch { ..winter, falls: winter.falls[..1] }
+  expect_true_report(day, report_on(day.file()))
+  expect_true_winter_report(winter, report_on(winter.file()))
 }
 
 // The file grows by a random line at a time, and keeps each line that's accepted. So this doesn't
@@ -55,15 +55,15 @@ test "in any accepted file, every entered unit is piled or hauled, and counted" 
   spots = sketch.ground.keys()
   open = spots.filter(spot => sketch.ground.get(spot) != '#' and sketch.pile_at(spot) is none)
 
-  var rng = random.new(seed +% 2), text = sketch.file(), entered = sketch.snow.values().sum()
-  var fallen = 0, depth = 0, unparked = copy open
+  var rng = random.new(seed +% 2), text = sketch.file()
+  var entered = sketch.falls[0].entered.values().sum(), fallen = 0, depth = 0, unparked = copy open
   for _ in 0..20 {
-    (from, to) = (spots[rng.below(spots.size)], spots[rng.below(spots.size)])
+    parking = Parking { from: spots[rng.below(spots.size)], to: spots[rng.below(spots.size)] }
     units = rng.below(3)
     line = match rng.below(5) {
       0 => "fall {units}\n"
-      1 | 2 => "snow {units} at {from.row} {from.column}\n"
-      else => "parked from {from.row} {from.column} to {to.row} {to.column}\n"
+      1 | 2 => sketches.snow_line(units, parking.from)
+      else => parking.line()
     }
 
     _ = yard_file.parse(text + line) catch _ { continue }
@@ -71,7 +71,7 @@ test "in any accepted file, every entered unit is piled or hauled, and counted" 
     if line.starts_with("snow") {
       entered += units
     } else if line.starts_with("parked") {
-      unparked.retain(spot => not spot.is_within(from, to))
+      unparked.retain(spot => not parking.covers(spot))
     } else {
       fallen += depth * unparked.size
       (depth, unparked) = (units, copy open)

@@ -39,7 +39,7 @@ test "a plain search's distances pass, and no longer do if one is changed" (
   courtyard = yard_file.parse(sketch.file()).today().yard
   spots = sketch.ground.keys()
   goal = Int(seed % u64(spots.size))
-  plain = sketch.steps_to(spots[goal])
+  plain = sketch.scene_at(0).steps_to(spots[goal])
   var steps = spots.map(spot => plain.get(spot) else no_way)
   expect are_distances_to(courtyard, goal, steps)
 

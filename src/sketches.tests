@@ -1,19 +1,35 @@
-// Random yards, described without the program's own types or code, so that tests can judge it.
+// Random yard files, described without the program's own types or code, so that tests can judge it.
 import random
 
 // Rows and columns count from 1, as they do in a yard file.
 pub data Spot { row: Int, column: Int }
 pub data SketchPile { letter: Char, spot: Spot, room: Int, holds: Int = 0 }
+pub data Parking { from: Spot, to: Spot }
 
-// `ground` and `snow` have every spot, in reading order. The piles are in letter order.
+// What a file says. `ground` has every spot, in reading order. The piles are in letter order, and
+// the first fall is today's.
 pub data Sketch {
   width: Int,
   ground: Map<Spot, Char>,
-  snow: Map<Spot, Int>,
   piles: List<SketchPile>,
-  truck_price: Int,
+  falls: List<SketchFall>,
 }
 
+// `entered` is the snow that digits and snow lines give, in reading order. `truck_price` is none if
+// the price stays as it was.
+pub data SketchFall {
+  thaw: Int = 0,
+  depth: Int = 0,
+  entered: Map<Spot, Int>,
+  truck_price: Int?,
+  parked: List<Parking> = [],
+}
+
+// How the yard looks at one fall. `ground` and `snow` have every spot, in reading order, and what's
+// parked is an obstacle.
+pub data Scene { ground: Map<Spot, Char>, snow: Map<Spot, Int>, truck_price: Int }
+
+// A single day.
 pub fn random_sketch(seed: u64, longest_side: Size, most_snow: Size) -> Sketch {
   var rng = random.new(seed)
   sketch_of_size(seed +% 1, 1 + rng.below(longest_side), 1 + rng.below(longest_side), most_snow)
@@ -53,111 +69,131 @@ pub fn sketch_of_size(seed: u64, width: Size, height: Size, most_snow: Size) -> 
   })
 
   truck_price = rng.below([4, width + height, 1_000_000_001][rng.below(3)])
-  Sketch { width, ground, snow, piles: piles.sorted_by(pile => pile.letter), truck_price }
+  today = SketchFall { entered: snow, truck_price }
+  Sketch { width, ground, piles: piles.sorted_by(pile => pile.letter), falls: [today] }
 }
 
-// The yard file. Snow that doesn't fit in the map gets a line of its own, and the piles are in
-// reading order, which isn't the order of their letters.
+// Today, and then at least one fall.
+pub fn random_winter_sketch(seed: u64, longest_side: Size, most_snow: Size) -> Sketch {
+  var rng = random.new(seed +% 2), sketch = random_sketch(seed, longest_side, most_snow)
+  for edit pile in sketch.piles {
+    pile.holds = rng.below(min(most_snow, 1_000_000_000 - pile.room) + 1)
+  }
+
+  for _ in 0..1 + rng.below(5) {
+    sketch.falls.push(random_fall(edit rng, sketch.ground, most_snow))
+  }
+
+  sketch
+}
+
+fn random_fall(edit rng: random.Rng, ground: Map<Spot, Char>, most_snow: Size) -> SketchFall {
+  depth = rng.below(most_snow / 2 + 1)
+  thaw = rng.below(2) * rng.below(most_snow + 1)
+  truck_price: Int? = if rng.below(2) == 0 { rng.below(20) } else { none }
+
+  var entered = Map<Spot, Int>()
+  for spot, symbol in ground {
+    if symbol != '#' and rng.below(8) == 0 { entered[spot] = rng.below(most_snow / 2 + 1) }
+  }
+
+  SketchFall { thaw, depth, entered, truck_price }
+}
+
+// Gives each fall its own rectangles, with no snow entered under them. Any that would cover a pile
+// is left out.
+pub fn with_parking(take sketch: Sketch, seed: u64) -> Sketch {
+  var rng = random.new(seed +% 3)
+  spots = sketch.ground.keys()
+  for edit fall in sketch.falls {
+    for _ in 0..rng.below(8) {
+      parking = Parking { from: spots[rng.below(spots.size)], to: spots[rng.below(spots.size)] }
+      if sketch.piles.any(pile => parking.covers(pile.spot)) { continue }
+      fall.parked.push(parking)
+      fall.entered.retain((spot, _) => not parking.covers(spot))
+    }
+  }
+
+  sketch
+}
+
 pub fn Sketch.file(self) -> Text {
+  var text = ""
+  for at, fall in @falls {
+    text.add(if at == 0 { @opening_lines() } else { fall.lines() })
+    for parking in fall.parked { text.add(parking.line()) }
+  }
+
+  text
+}
+
+// The map, the piles, and today's snow and price. Snow that doesn't fit in the map gets a line of
+// its own, and the piles are in reading order, which isn't the order of their letters.
+fn Sketch.opening_lines(self) -> Text {
+  today = @falls[0]
   var map = "", statements = ""
   for spot, symbol in @ground {
-    units = @snow_at(spot)
+    units = today.entered.get(spot) else 0
     digit = if symbol == '.' { min(units, 9) } else { 0 }
     map.add(if digit > 0 { "{digit}" } else { "{symbol}" })
     if spot.column == @width { map.add("\n") }
 
-    place = "at {spot.row} {spot.column}"
-    if units > digit { statements.add("snow {units - digit} {place}\n") }
+    if units > digit { statements.add(snow_line(units - digit, spot)) }
     if @pile_at(spot) is some(pile) {
       holds = if pile.holds > 0 { " holds {pile.holds}" } else { "" }
-      statements.add("pile {pile.letter} {place} room {pile.room}{holds}\n")
+      statements.add("pile {pile.letter} at {spot.row} {spot.column} room {pile.room}{holds}\n")
     }
   }
 
-  "{map}{statements}truck {@truck_price}\n"
+  "{map}{statements}truck {@price_at(0)}\n"
 }
 
-// `yard` has this fall's snow and price, and `lines` is its part of the yard file.
-pub data SketchFall { thaw: Int, yard: Sketch, lines: Text }
-
-// Today, and then at least one fall.
-pub fn random_falls(seed: u64, longest_side: Size, most_snow: Size) -> List<SketchFall> {
-  var rng = random.new(seed +% 2), today = random_sketch(seed, longest_side, most_snow)
-  for edit pile in today.piles {
-    pile.holds = rng.below(min(most_snow, 1_000_000_000 - pile.room) + 1)
+fn SketchFall.lines(self) -> Text {
+  var lines = if @thaw > 0 { "fall {@depth} after thaw {@thaw}\n" } else { "fall {@depth}\n" }
+  if @truck_price is some(price) { lines.add("truck {price}\n") }
+  for spot, units in @entered {
+    if units > 0 { lines.add(snow_line(units, spot)) }
   }
 
-  var falls: List<SketchFall> = [SketchFall { thaw: 0, yard: today, lines: today.file() }]
-  for before in 0..1 + rng.below(5) {
-    falls.push(next_fall(edit rng, falls[before].yard, most_snow))
-  }
-
-  falls
+  lines
 }
 
-fn next_fall(edit rng: random.Rng, take before: Sketch, most_snow: Size) -> SketchFall {
-  depth = rng.below(most_snow / 2 + 1)
-  thaw = rng.below(2) * rng.below(most_snow + 1)
-  var yard = before
-  var lines = if thaw > 0 { "fall {depth} after thaw {thaw}\n" } else { "fall {depth}\n" }
-  if rng.below(2) == 0 {
-    yard.truck_price = rng.below(20)
-    lines.add("truck {yard.truck_price}\n")
-  }
+pub fn snow_line(units: Int, spot: Spot) -> Text { "snow {units} at {spot.row} {spot.column}\n" }
 
-  for spot, symbol in yard.ground {
-    if symbol == '#' { continue }
-    drift = if rng.below(8) == 0 { rng.below(most_snow / 2 + 1) } else { 0 }
-    if drift > 0 { lines.add("snow {drift} at {spot.row} {spot.column}\n") }
-    yard.snow[spot] = if yard.pile_at(spot) is none { depth + drift } else { drift }
-  }
-
-  SketchFall { thaw, yard, lines }
+pub fn Parking.line(self) -> Text {
+  "parked from {@from.row} {@from.column} to {@to.row} {@to.column}\n"
 }
 
-// The same falls, each with its own rectangles parked on it, and no snow entered under them. Any
-// that would cover a pile is left out.
-pub fn with_parking(take falls: List<SketchFall>, seed: u64) -> List<SketchFall> {
-  var rng = random.new(seed +% 3)
-  for at, edit fall in falls {
-    drawn = fall.yard.ground
-    spots = drawn.keys()
-    var parked = "", lines = fall.lines.lines().map(line => "{line}\n")
-    for _ in 0..rng.below(8) {
-      (from, to) = (spots[rng.below(spots.size)], spots[rng.below(spots.size)])
-      covered = spots.filter(spot => spot.is_within(from, to))
-      if covered.any(spot => fall.yard.pile_at(spot) is not none) { continue }
-      parked.add("parked from {from.row} {from.column} to {to.row} {to.column}\n")
-      for spot in covered {
-        fall.yard.ground[spot] = '#'
-        fall.yard.snow[spot] = 0
-        lines.retain(line => not line.ends_with(" at {spot.row} {spot.column}\n"))
-      }
-    }
-
-    // Some of today's snow is in the map, so that's drawn again.
-    entered = if at == 0 { Sketch { ..fall.yard, ground: drawn }.file() } else { lines.join("") }
-    fall.lines = entered + parked
-  }
-
-  falls
-}
-
-pub fn Spot.is_within(self, corner: Spot, opposite: Spot) -> Bool {
-  is_between(@row, corner.row, opposite.row) and is_between(@column, corner.column, opposite.column)
+pub fn Parking.covers(self, spot: Spot) -> Bool {
+  is_between(spot.row, @from.row, @to.row) and is_between(spot.column, @from.column, @to.column)
 }
 
 fn is_between(number: Int, a: Int, b: Int) -> Bool { a <= number <= b or b <= number <= a }
-
-pub fn Sketch.snow_at(self, spot: Spot) -> Int { @snow.get(spot) else panic("off the map") }
 
 pub fn Sketch.pile_at(self, spot: Spot) -> SketchPile? {
   @piles.first_where(pile => pile.spot == spot)
 }
 
+fn Sketch.price_at(self, at: Size) -> Int { @falls[at].truck_price else @price_at(at - 1) }
+
+pub fn Sketch.scene_at(self, at: Size) -> Scene {
+  fall = @falls[at]
+  var scene = Scene { ground: Map(), snow: Map(), truck_price: @price_at(at) }
+  for spot, drawn in @ground {
+    symbol = if fall.parked.any(parking => parking.covers(spot)) { '#' } else { drawn }
+    fallen = if symbol == '#' or @pile_at(spot) is not none { 0 } else { fall.depth }
+    scene.ground[spot] = symbol
+    scene.snow[spot] = fallen + (fall.entered.get(spot) else 0)
+  }
+
+  scene
+}
+
+pub fn Scene.snow_at(self, spot: Spot) -> Int { @snow.get(spot) else panic("off the map") }
+
 // The fewest steps to `goal`, for each spot that can reach it. Each ring is the open spots beside
 // the ring before it that no earlier ring has.
-pub fn Sketch.steps_to(self, goal: Spot) -> Map<Spot, Int> {
+pub fn Scene.steps_to(self, goal: Spot) -> Map<Spot, Int> {
   var steps = Map<Spot, Int>(), ring: List<Spot> = [goal], count = 0
   while not ring.is_empty() {
     var next = List<Spot>()

@@ -29,14 +29,15 @@ test "a yard may have no piles or no snow" {
 
 test "a yard's job matches a plain search from each pile" (seed: u64) {
   sketch = random_sketch(seed, 30, 99)
-  steps = sketch.piles.map(pile => sketch.steps_to(pile.spot))
-  patches = sketch.snow.keys().filter(spot => sketch.snow_at(spot) > 0).map(spot => Patch {
-    snow: sketch.snow_at(spot),
+  today = sketch.scene_at(0)
+  steps = sketch.piles.map(pile => today.steps_to(pile.spot))
+  patches = today.snow.keys().filter(spot => today.snow_at(spot) > 0).map(spot => Patch {
+    snow: today.snow_at(spot),
     distances: steps.map(to_pile => to_pile.get(spot).map(count => Amount(count))),
   })
 
   room = sketch.piles.map(pile => Amount(pile.room))
-  expect day_in(sketch.file()) == day_with(patches, room, sketch.truck_price)
+  expect day_in(sketch.file()) == day_with(patches, room, today.truck_price)
 }
 
 test "a push along a winding passage may be too long for 16 bits" {
