@@ -7,30 +7,53 @@ const truck = '^'
 
 data Move { from: Spot, to: Char, units: Int }
 
-// For each pile's letter, the steps from each spot that can reach it.
-type Distances = Map<Char, Map<Spot, Int>>
+// `distances` has, for each pile's letter, the steps from each spot that can reach it.
+data Fall { thaw: Int, scene: Scene, distances: Map<Char, Map<Spot, Int>> }
 
-// The map and the list give one valid plan for `sketch`, and the tables have that plan's numbers
-// beside those of the nearest-pile rule.
+fn Fall.new(sketch: Sketch, at: Size) -> Fall {
+  scene = sketch.scene_at(at)
+  distances = Map.of(sketch.piles, pile => (pile.letter, scene.steps_to(pile.spot)))
+  Fall { thaw: sketch.falls[at].thaw, scene, distances }
+}
+
+fn Fall.steps(self, from: Spot, to: Char) -> Int? { (try @distances.get(to)).get(from) }
+
+// The maps and their lists give one valid plan for `sketch`, and the last tables have that plan's
+// numbers beside those of the nearest-pile rule. In a winter, each fall has its own tables too.
 pub fn expect_true_report(sketch: Sketch, report: Str) {
-  parts = report.split_text("\n\n").list()
-  scene = sketch.scene_at(0)
-  distances = distances_in(sketch, scene)
-  new_moves = read_moves(sketch, scene, distances, parts)
-  expect_piles_used_well(sketch, scene, distances, new_moves)
+  falls = List.filled_by(sketch.falls.size, at => Fall(sketch, at))
+  is_winter = falls.size > 1
+  sections: List<Str> = if is_winter { cut_at_headings(report, falls.size) } else { [report] }
 
-  room = Map.of(sketch.piles, pile => (pile.letter, pile.room))
-  old_moves = nearest_pile_moves(scene, distances, room)
-  expect cells(parts[parts.size - 2]) == units_rows(sketch, scene, old_moves, new_moves)
-  expect cells(parts[parts.size - 1])
-    == cost_rows(costs(scene, distances, old_moves), costs(scene, distances, new_moves))
+  start = sketch.piles.map(pile => Tally { letter: pile.letter, room: pile.room, held: pile.holds })
+  var old_plan = Ledger("Old", start), new_plan = Ledger("New", start)
+  var new_moves = List<List<Move>>()
+  for at, fall in falls {
+    old_plan.thaw(fall.thaw)
+    old_plan.add(fall, nearest_pile_moves(fall, old_plan.piles))
+
+    moves = read_moves(sketch, fall, sections[at])
+    new_plan.thaw(fall.thaw)
+    if is_winter {
+      var alone = Ledger("New", new_plan.piles)
+      alone.add(fall, moves)
+      expect tables_in(sections[at]) == tables_for([alone], has_melted: false)
+    }
+
+    new_plan.add(fall, moves)
+    new_moves.push(moves)
+  }
+
+  expect_truck_not_wasted(start, falls, new_moves)
+  expect new_plan.cost() <= old_plan.cost()
+  expect tables_in(sections[sections.size - 1])
+    == tables_for([old_plan, new_plan], has_melted: is_winter)
 }
 
 // In the last table of units, each plan piles or hauls just this much, and counts it as all the
 // snow.
 pub fn expect_all_snow(units: Int, report: Str) {
-  parts = report.split_text("\n\n").list()
-  rows = cells(parts[parts.size - 2])
+  rows = tables_in(report)[0]
   cleared = rows.filter_map(row => match row.words().list() {
     ["Pile", _, _, before, after, ..] | ["Hauled", before, after] =>
       some((number(before), number(after)))
@@ -41,140 +64,29 @@ pub fn expect_all_snow(units: Int, report: Str) {
   expect rows.last() == "All snow {units} {units}"
 }
 
-// A pile, as one plan takes it through the winter.
-data Tally { letter: Char, room: Int, held: Int, piled: Int = 0, melted: Int = 0 }
-
-fn Tally.thaw(edit self, units: Int) {
-  lost = min(units, @held)
-  @held -= lost
-  @room += lost
-  @melted += lost
-}
-
-fn Tally.add(edit self, units: Int) {
-  @held += units
-  @room -= units
-  @piled += units
-}
-
-// The same for each fall's section, and the last section has their sums.
-pub fn expect_true_winter_report(sketch: Sketch, report: Str) {
-  falls = sketch.falls
-  scenes = List.filled_by(falls.size, at => sketch.scene_at(at))
-  distances = scenes.map(scene => distances_in(sketch, scene))
-  start = sketch.piles.map(pile => Tally { letter: pile.letter, room: pile.room, held: pile.holds })
-  var old_piles = copy start, new_piles = copy start
-  var old_moves = List<List<Move>>(), new_moves = List<List<Move>>()
-
+// Returns each fall's section, and then the winter's, which has only its two tables.
+fn cut_at_headings(report: Str, fall_count: Size) -> List<Str> {
+  var sections = List<Str>()
   var rest = report.strip_prefix("Today\n") else panic("today has no heading")
-  for at, fall in falls {
-    heading = if at + 1 < falls.size { "\n\nFall {at + 1}\n" } else { "\n\nWinter\n" }
+  for next in 1..=fall_count {
+    heading = if next < fall_count { "\n\nFall {next}\n" } else { "\n\nWinter\n" }
     (section, some(later)) = rest.cut_text(heading) else panic("a heading is missing")
+    sections.push(section)
     rest = later
-    new_moves.push(read_section(sketch, at, distances[at], section, edit new_piles))
-    old_moves.push(nearest_pile_fall(fall.thaw, scenes[at], distances[at], edit old_piles))
   }
 
-  for at, scene in scenes {
-    for pile in start {
-      if is_hauled_past(pile.letter, scene, distances[at], new_moves[at]) {
-        expect one_more_overfills(pile, sketch, new_moves, at)
-      }
-    }
-  }
-
-  var rows: List<Text> = ["Units Room Old New Melted Left"]
-  for at, pile in new_piles {
-    before = "Pile {pile.letter} {start[at].room} {old_piles[at].piled}"
-    rows.push("{before} {pile.piled} {pile.melted} {pile.room}")
-  }
-
-  old_hauled = old_moves.sum(moves => units_to(truck, moves))
-  new_hauled = new_moves.sum(moves => units_to(truck, moves))
-  snow = scenes.sum(scene => scene.snow.values().sum())
-  rows += ["Hauled {old_hauled} {new_hauled}", "All snow {snow} {snow}", ""]
-  rows += cost_rows(
-    winter_costs(scenes, distances, old_moves),
-    winter_costs(scenes, distances, new_moves),
-  )
-  expect cells(rest) == rows
+  expect paragraphs(rest).size == 2
+  sections.push(rest)
+  sections
 }
 
-fn read_section(
-  sketch: Sketch,
-  at: Size,
-  distances: Distances,
-  section: Str,
-  edit piles: List<Tally>,
-) -> List<Move> {
-  parts = section.split_text("\n\n").list()
-  scene = sketch.scene_at(at)
-  moves = read_moves(sketch, scene, distances, parts)
-
-  var rows: List<Text> = ["Units Room New Left"]
-  for edit pile in piles {
-    load = units_to(pile.letter, moves)
-    pile.thaw(sketch.falls[at].thaw)
-    expect load <= pile.room
-    rows.push("Pile {pile.letter} {pile.room} {load} {pile.room - load}")
-    pile.add(load)
-  }
-
-  rows += ["Hauled {units_to(truck, moves)}", "All snow {scene.snow.values().sum()}"]
-  expect cells(parts[parts.size - 2]) == rows
-
-  (pushing, hauling) = costs(scene, distances, moves)
-  expect cells(parts[parts.size - 1])
-    == ["Cost New", "Pushing {pushing}", "Hauling {hauling}", "Total {pushing + hauling}"]
-  moves
-}
-
-fn nearest_pile_fall(
-  thaw: Int,
-  scene: Scene,
-  distances: Distances,
-  edit piles: List<Tally>,
-) -> List<Move> {
-  for edit pile in piles { pile.thaw(thaw) }
-
-  moves = nearest_pile_moves(scene, distances, Map.of(piles, pile => (pile.letter, pile.room)))
-  for edit pile in piles { pile.add(units_to(pile.letter, moves)) }
-
-  moves
-}
-
-fn one_more_overfills(start: Tally, sketch: Sketch, moves: [List<Move>], extra_at: Int) -> Bool {
-  var pile = copy start
-  for at, fall in sketch.falls {
-    pile.thaw(fall.thaw)
-    pile.add(units_to(pile.letter, moves[at]))
-    if at == extra_at { pile.add(1) }
-    if pile.room < 0 { return true }
-  }
-
-  false
-}
-
-fn winter_costs(scenes: [Scene], distances: [Distances], moves: [List<Move>]) -> (i128, i128) {
-  var total = (i128(0), i128(0))
-  for at, scene in scenes {
-    (pushing, hauling) = costs(scene, distances[at], moves[at])
-    total = (total.0 + pushing, total.1 + hauling)
-  }
-
-  total
-}
-
-fn distances_in(sketch: Sketch, scene: Scene) -> Distances {
-  Map.of(sketch.piles, pile => (pile.letter, scene.steps_to(pile.spot)))
-}
-
-// `parts` has the map, the legend, any list, and the two tables.
-fn read_moves(sketch: Sketch, scene: Scene, distances: Distances, parts: [Str]) -> List<Move> {
+// A section has the map, the legend, any list, and the two tables.
+fn read_moves(sketch: Sketch, fall: Fall, section: Str) -> List<Move> {
+  parts = paragraphs(section)
   expect parts.size is 4 | 5
   notes = if parts.size == 5 { read_notes(parts[2]) } else { [] }
-  moves = read_plan(sketch, scene, read_map(parts[0]), notes)
-  expect_cleared(scene, distances, moves)
+  moves = read_plan(sketch, fall.scene, read_map(parts[0]), notes)
+  expect_cleared(fall, moves)
   moves
 }
 
@@ -245,38 +157,53 @@ fn read_plan(sketch: Sketch, scene: Scene, symbols: Map<Spot, Char>, notes: [Mov
   moves
 }
 
-fn expect_cleared(scene: Scene, distances: Distances, moves: [Move]) {
-  var left = copy scene.snow
+fn expect_cleared(fall: Fall, moves: [Move]) {
+  var left = copy fall.scene.snow
   for move in moves {
     expect move.units > 0 and left.has(move.from)
-    expect move.to == truck or steps(distances, move.from, move.to) is not none
+    expect move.to == truck or fall.steps(move.from, move.to) is not none
     left.get_or_insert(move.from, 0) -= move.units
   }
 
   expect left.all((_, units) => units == 0)
 }
 
-fn expect_piles_used_well(sketch: Sketch, scene: Scene, distances: Distances, moves: [Move]) {
-  for pile in sketch.piles {
-    load = units_to(pile.letter, moves)
-    expect load <= pile.room
-    expect load == pile.room or not is_hauled_past(pile.letter, scene, distances, moves)
+// `moves` has a list for each fall.
+fn expect_truck_not_wasted(start: [Tally], falls: [Fall], moves: [List<Move>]) {
+  for at, fall in falls {
+    for pile in start {
+      if is_hauled_past(pile.letter, fall, moves[at]) {
+        expect one_more_overfills(pile, falls, moves, at)
+      }
+    }
   }
 }
 
-fn is_hauled_past(letter: Char, scene: Scene, distances: Distances, moves: [Move]) -> Bool {
+fn is_hauled_past(letter: Char, fall: Fall, moves: [Move]) -> Bool {
   moves.any(move => {
     move.to == truck
-      and steps(distances, move.from, letter) is some(push)
-      and push <= scene.truck_price
+      and fall.steps(move.from, letter) is some(push)
+      and push <= fall.scene.truck_price
   })
 }
 
-fn nearest_pile_moves(scene: Scene, distances: Distances, take room: Map<Char, Int>) -> List<Move> {
-  var moves = List<Move>()
-  for from, snow in scene.snow {
+fn one_more_overfills(start: Tally, falls: [Fall], moves: [List<Move>], extra_at: Int) -> Bool {
+  var pile = copy start
+  for at, fall in falls {
+    pile.thaw(fall.thaw)
+    pile.add(units_to(pile.letter, moves[at]))
+    if at == extra_at { pile.add(1) }
+    if pile.room < 0 { return true }
+  }
+
+  false
+}
+
+fn nearest_pile_moves(fall: Fall, piles: [Tally]) -> List<Move> {
+  var moves = List<Move>(), room = Map.of(piles, pile => (pile.letter, pile.room))
+  for from, snow in fall.scene.snow {
     var left = snow
-    in_reach = room.keys().filter_map(to => steps(distances, from, to).map(push => (push, to)))
+    in_reach = room.keys().filter_map(to => fall.steps(from, to).map(push => (push, to)))
     for (_, to) in in_reach.sorted() {
       edit free = room.get_or_insert(to, 0)
       units = min(left, free)
@@ -291,46 +218,98 @@ fn nearest_pile_moves(scene: Scene, distances: Distances, take room: Map<Char, I
   moves
 }
 
-fn units_rows(sketch: Sketch, scene: Scene, old_moves: [Move], new_moves: [Move]) -> List<Text> {
-  var rows: List<Text> = ["Units Room Old New Left"]
-  for pile in sketch.piles {
-    old_load = units_to(pile.letter, old_moves)
-    new_load = units_to(pile.letter, new_moves)
-    rows.push("Pile {pile.letter} {pile.room} {old_load} {new_load} {pile.room - new_load}")
+// A pile, as one plan takes it through the winter.
+data Tally { letter: Char, room: Int, held: Int, piled: Int = 0, melted: Int = 0 }
+
+fn Tally.thaw(edit self, units: Int) {
+  lost = min(units, @held)
+  @held -= lost
+  @room += lost
+  @melted += lost
+}
+
+fn Tally.add(edit self, units: Int) {
+  @held += units
+  @room -= units
+  @piled += units
+}
+
+// What a plan has done since its piles stood as in `start`. `heading` is that of its columns.
+data Ledger {
+  heading: Text,
+  start: List<Tally>,
+  piles: List<Tally>,
+  hauled: Int = 0,
+  snow: Int = 0,
+  pushing: i128 = 0,
+  hauling: i128 = 0,
+}
+
+fn Ledger.new(heading: Str, piles: [Tally]) -> Ledger {
+  start = piles.map(pile => Tally { ..pile, piled: 0, melted: 0 })
+  Ledger { heading, start, piles: start }
+}
+
+fn Ledger.thaw(edit self, units: Int) {
+  for edit pile in @piles { pile.thaw(units) }
+}
+
+fn Ledger.add(edit self, fall: Fall, moves: [Move]) {
+  for edit pile in @piles {
+    pile.add(units_to(pile.letter, moves))
+    expect pile.room >= 0
   }
 
-  snow = scene.snow.values().sum()
-  rows.push("Hauled {units_to(truck, old_moves)} {units_to(truck, new_moves)}")
-  rows.push("All snow {snow} {snow}")
+  for move in moves {
+    if fall.steps(move.from, move.to) is some(push) { @pushing += i128(move.units) * push }
+  }
+
+  hauled = units_to(truck, moves)
+  @hauled += hauled
+  @hauling += i128(hauled) * fall.scene.truck_price
+  @snow += fall.scene.snow.values().sum()
+}
+
+fn Ledger.cost(self) -> i128 { @pushing + @hauling }
+
+// The rows that the two tables should have. The new plan is the last of `plans`.
+fn tables_for(plans: [Ledger], has_melted: Bool) -> List<List<Text>> {
+  [units_rows(plans, has_melted), cost_rows(plans)]
+}
+
+fn units_rows(plans: [Ledger], has_melted: Bool) -> List<Text> {
+  new_plan = plans[plans.size - 1]
+  headings = across(plans, plan => plan.heading)
+  var rows: List<Text> = ["Units Room {headings} {if has_melted { "Melted Left" } else { "Left" }}"]
+  for at, pile in new_plan.piles {
+    piled = across(plans, plan => "{plan.piles[at].piled}")
+    outcome = if has_melted { "{pile.melted} {pile.room}" } else { "{pile.room}" }
+    rows.push("Pile {pile.letter} {new_plan.start[at].room} {piled} {outcome}")
+  }
+
+  rows.push("Hauled " + across(plans, plan => "{plan.hauled}"))
+  rows.push("All snow " + across(plans, plan => "{plan.snow}"))
   rows
 }
 
-fn cost_rows(old_costs: (i128, i128), new_costs: (i128, i128)) -> List<Text> {
-  (old_pushing, old_hauling) = old_costs
-  (new_pushing, new_hauling) = new_costs
-  saved = old_pushing + old_hauling - new_pushing - new_hauling
-  expect saved >= 0
-
-  [
-    "Cost Old New",
-    "Pushing {old_pushing} {new_pushing}",
-    "Hauling {old_hauling} {new_hauling}",
-    "Total {old_pushing + old_hauling} {new_pushing + new_hauling}",
-    "Saved {saved}",
+fn cost_rows(plans: [Ledger]) -> List<Text> {
+  var rows: List<Text> = [
+    "Cost " + across(plans, plan => plan.heading),
+    "Pushing " + across(plans, plan => "{plan.pushing}"),
+    "Hauling " + across(plans, plan => "{plan.hauling}"),
+    "Total " + across(plans, plan => "{plan.cost()}"),
   ]
+  if plans is [old_plan, new_plan] { rows.push("Saved {old_plan.cost() - new_plan.cost()}") }
+
+  rows
 }
 
-// Returns the costs of pushing and of hauling.
-fn costs(scene: Scene, distances: Distances, moves: [Move]) -> (i128, i128) {
-  var pushing = i128(0)
-  for move in moves {
-    if steps(distances, move.from, move.to) is some(push) { pushing += i128(move.units) * push }
-  }
+fn across(plans: [Ledger], cell: fn(Ledger) -> Text) -> Text { plans.map(cell).join(" ") }
 
-  (pushing, i128(units_to(truck, moves)) * scene.truck_price)
-}
+// The rows of the two tables that end a section.
+fn tables_in(section: Str) -> List<List<Text>> { paragraphs(section).last_items(2).map(cells) }
 
-fn steps(distances: Distances, from: Spot, to: Char) -> Int? { (try distances.get(to)).get(from) }
+fn paragraphs(text: Str) -> List<Str> { text.split_text("\n\n").list() }
 
 fn units_to(to: Char, moves: [Move]) -> Int {
   moves.sum(move => if move.to == to { move.units } else { 0 })

@@ -2,7 +2,7 @@
 import random
 import server/scenarios { run_command }
 import ./main { report_on, with_tool }
-import ./read_back { expect_all_snow, expect_true_report, expect_true_winter_report }
+import ./read_back { expect_all_snow, expect_true_report }
 import ./sketches {
   Parking, Sketch, random_sketch, random_winter_sketch, sketch_of_size, with_parking,
 }
@@ -38,14 +38,14 @@ test "the command's report reads back with rows or columns past 100" with scenar
 
 test "a random winter's report reads back as one valid plan" (seed: u64) {
   sketch = random_winter_sketch(seed, 8, each(12, 1_000_000_000))
-  expect_true_winter_report(sketch, report_on(sketch.file()))
+  expect_true_report(sketch, report_on(sketch.file()))
 }
 
 test "with parking, each fall's plans go around just what's parked at that fall" (seed: u64) {
   winter = with_parking(random_winter_sketch(seed, 8, each(12, 1_000_000_000)), seed)
   day = Sketch { ..winter, falls: winter.falls[..1] }
   expect_true_report(day, report_on(day.file()))
-  expect_true_winter_report(winter, report_on(winter.file()))
+  expect_true_report(winter, report_on(winter.file()))
 }
 
 // The file grows by a random line at a time, and keeps each line that's accepted. So this doesn't
