@@ -89,7 +89,7 @@ fn Line.apply(self, edit drafts: List<Draft>) {
     }
     ["pile", ..] if last > 0 => fail @mistake("piles come before the first fall")
     ["pile", letter, "at", row, column, "room", room] => {
-      @add_pile(edit drafts[last].yard, letter, row, column, room, holds: "0")
+      @add_pile(edit drafts[last].yard, letter, row, column, room, holds: none)
     }
     ["pile", letter, "at", row, column, "room", room, "holds", holds] => {
       @add_pile(edit drafts[last].yard, letter, row, column, room, holds)
@@ -106,7 +106,7 @@ fn Line.apply(self, edit drafts: List<Draft>) {
       opposite = @square(courtyard, other_row, other_column)
       courtyard.park(corner, opposite) catch refusal { fail @mistake(refusal.message()) }
     }
-    ["fall", depth] => @add_fall(edit drafts, depth, thaw: "0")
+    ["fall", depth] => @add_fall(edit drafts, depth, thaw: none)
     ["fall", depth, "after", "thaw", thaw] => @add_fall(edit drafts, depth, thaw)
     ["truck", ..] => fail @mistake("expected truck PRICE")
     ["pile", ..] =>
@@ -168,11 +168,11 @@ fn Line.add_pile(
   row: Str,
   column: Str,
   room: Str,
-  holds: Str,
+  holds: Str?,
 ) {
   name = @letter(letter)
   square = @square(courtyard, row, column)
-  (free, held) = (@amount(room), @amount(holds))
+  (free, held) = (@amount(room), @amount_or_zero(holds))
   if free + held > max_amount {
     fail @mistake("room and holds add up to more than {max_amount}")
   }
@@ -181,16 +181,21 @@ fn Line.add_pile(
   courtyard.add_pile(pile) catch refusal { fail @mistake(refusal.message()) }
 }
 
-fn Line.add_fall(self, edit drafts: List<Draft>, depth: Str, thaw: Str) {
+fn Line.add_fall(self, edit drafts: List<Draft>, depth: Str, thaw: Str?) {
   if drafts.size > max_falls { fail @mistake("a winter has at most {max_falls} falls") }
 
   covered = drafts[0].yard.with_fall(@amount(depth))
-  drafts.push(Draft { thaw: @amount(thaw), yard: covered })
+  drafts.push(Draft { thaw: @amount_or_zero(thaw), yard: covered })
 }
 
 fn Line.amount(self, word: Str) -> Amount {
   if word.parse_digits(10) is some(number) and Amount.of(number) is some(amount) { return amount }
   fail @mistake("expected a whole number from 0 to {max_amount}, not {word}")
+}
+
+// For a number that a line may leave out.
+fn Line.amount_or_zero(self, word: Str?) -> Amount {
+  if word is some(given) { @amount(given) } else { 0 }
 }
 
 fn Line.letter(self, word: Str) -> Char {
