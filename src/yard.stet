@@ -1,4 +1,5 @@
 // A courtyard: its ground, the snow on it, and the piles that can take more.
+import ./rectangles { Rectangle, is_covered }
 import ./routes { Route }
 
 // The flow solver counts in 32 bits, and needs room to double a price.
@@ -193,42 +194,27 @@ pub fn Yard.park(edit self, corner: Size, opposite: Size) {
 
   claim every depth: Amount { @with_fall(depth) == (old self).with_fall(depth) }
 
-  (top, bottom) = in_order(corner / @width, opposite / @width)
-  (left, right) = in_order(corner % @width, opposite % @width)
-  for pile in @piles {
-    if top <= pile.square / @width <= bottom and left <= pile.square % @width <= right {
-      fail Refusal.square_taken(pile.letter)
-    }
+  area = Rectangle(@width, corner, opposite)
+  if @piles.first_where(pile => area.has(pile.square)) is some(pile) {
+    fail Refusal.square_taken(pile.letter)
   }
 
-  for row in top..bottom + 1 {
-    invariant every square, units in @snow {
-      if top <= square / @width < row and left <= square % @width <= right { units <= @depth }
-    }
-
-    for square in row * @width + left..row * @width + right + 1 {
-      if @snow[square] > @depth { fail Refusal.snow_to_clear(row + 1, square % @width + 1) }
-    }
+  if area.first_where(square => @has_entered_snow(square)) is some(square) {
+    (row, column) = @position_of(square)
+    fail Refusal.snow_to_clear(row, column)
   }
 
-  for row in top..bottom + 1 {
-    for square in row * @width + left..row * @width + right + 1 {
-      @ground[square] = :obstacle
-      @snow[square] = 0
-    }
-  }
+  area.fill(edit @ground, Ground.obstacle)
+  area.fill(edit @snow, 0)
 }
 
-// The square's row and its column both lie between those of the corners, inclusive.
-spec fn is_covered(width: Int, corner: Int, opposite: Int, square: Int) -> Bool {
-  width > 0
-    and is_between(square / width, corner / width, opposite / width)
-    and is_between(square % width, corner % width, opposite % width)
+// An obstacle has no snow, and any other square without a pile has just the fall's depth until more
+// is entered there. This is wrong for a pile's square, which the depth misses.
+fn Yard.has_entered_snow(self, square: Size) -> Bool {
+  claim if @piles.all(pile => pile.square != square) { result == (@entered_on(square) > 0) }
+
+  @snow[square] > @depth
 }
-
-spec fn is_between(number: Int, a: Int, b: Int) -> Bool { a <= number <= b or b <= number <= a }
-
-fn in_order(a: Int, b: Int) -> (Int, Int) { (min(a, b), max(a, b)) }
 
 pub fn Refusal.message(self) -> Text {
   match self {
