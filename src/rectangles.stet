@@ -26,7 +26,16 @@ fn Rectangle.span(self, row: Int) -> (Int, Int) {
 
 // Tries the squares in reading order.
 pub fn Rectangle.first_where(self, is_wanted: fn(Size) -> Bool) -> Size? {
+  claim match result {
+    some(found) => @has(found) and is_wanted(found)
+    none => every square: Size { not (@has(square) and is_wanted(square)) }
+  }
+
   for row in @top..@bottom + 1 {
+    invariant every square: Size {
+      if @has(square) and square / @width < row { not is_wanted(square) }
+    }
+
     (start, end) = @span(row)
     for square in start..end {
       if is_wanted(square) { return square }
@@ -38,7 +47,15 @@ pub fn Rectangle.first_where(self, is_wanted: fn(Size) -> Bool) -> Size? {
 
 // `items` has one for each square of the grid.
 pub fn Rectangle.fill<T: Plain>(self, edit items: [T], item: T) {
+  claim every square, had in old items {
+    identical(items[square], if @has(square) { item } else { had })
+  }
+
   for row in @top..@bottom + 1 {
+    invariant every square, had in old items {
+      identical(items[square], if @has(square) and square / @width < row { item } else { had })
+    }
+
     (start, end) = @span(row)
     items[start..end].fill(item)
   }

@@ -12,25 +12,26 @@ pub fn write(file: YardFile) -> Text {
   // There's one comparison, for this file's winter, and each fall is drawn with its own new plan.
   claim Comparison.new.calls.size == 1
   claim before Comparison.new(winter) { terms.is_winter_for(file, winter) }
-  claim before yard_map.draw(courtyard, plan) {
+  claim before yard_map.draw(piles, cover, plan) {
     last Comparison.new returned both
-      and any at, fall in file.falls { courtyard == fall.yard and plan == both.new_plans[at] }
+      and piles == file.yard.piles
+      and any at, fall in file.falls { cover == fall.cover and plan == both.new_plans[at] }
   }
 
   // The totals go beside the letters and the room of their own piles.
-  claim before day_tables(both) { both.winter.piles == file.today().yard.piles }
-  claim before fall_tables(both, _) { both.winter.piles == file.today().yard.piles }
-  claim before winter_tables(both) { both.winter.piles == file.today().yard.piles }
+  claim before day_tables(both) { both.winter.piles == file.yard.piles }
+  claim before fall_tables(both, _) { both.winter.piles == file.yard.piles }
+  claim before winter_tables(both) { both.winter.piles == file.yard.piles }
 
   both = Comparison(survey.measure_winter(file))
   if file.falls is [today] {
-    return yard_map.draw(today.yard, both.new_plans[0]) + "\n" + day_tables(both)
+    return yard_map.draw(file.yard.piles, today.cover, both.new_plans[0]) + "\n" + day_tables(both)
   }
 
   var sections = ""
   for at, fall in file.falls {
     sections.add(if at == 0 { "Today\n" } else { "Fall {at}\n" })
-    sections.add(yard_map.draw(fall.yard, both.new_plans[at]) + "\n")
+    sections.add(yard_map.draw(file.yard.piles, fall.cover, both.new_plans[at]) + "\n")
     sections.add(fall_tables(both, at) + "\n")
   }
 

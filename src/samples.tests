@@ -1,8 +1,17 @@
-// Jobs and plans that several modules' tests share.
+// Yards, jobs and plans that several modules' tests share.
 import random
+import ./grid { Grid }
 import ./plans { Job, Patch, Plan, Split }
 import ./winters { Winter }
-import ./yard { Amount, Pile }
+import ./yard { Amount, Pile, Yard }
+
+// ..#
+// =@.
+pub fn small_yard() -> Yard {
+  Yard(Grid(3, [:paving, :paving, :obstacle, :exit, :drain, :paving]))
+}
+
+pub fn pile_on(letter: Char, square: Size) -> Pile { Pile { letter, square, room: 5 } }
 
 pub fn job_of(patches: [(Amount, List<Amount?>)], truck_price: Amount) -> Job {
   Job { patches: patches.map(((snow, distances)) => Patch { snow, distances }), truck_price }

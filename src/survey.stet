@@ -1,53 +1,54 @@
 // Puts the old module's flat tables in this program's terms.
+import ./cover { Cover }
+import ./grid { Grid }
 import ./melting
 import ./old_module { OldModule, no_way }
 import ./plans { Job, Patch, Plan, Split }
 import ./routes
 import ./terms
 import ./winters { Winter }
-import ./yard { Amount, Yard }
+import ./yard { Amount, Pile }
 import ./yard_file { YardFile }
 
 pub fn measure_winter(file: YardFile) -> Winter {
   claim terms.is_winter_for(file, result)
 
   Winter {
-    piles: file.today().yard.piles,
+    piles: file.yard.piles,
     thaws: file.falls.map(fall => fall.thaw),
-    jobs: file.falls.map(fall => measure(fall.yard, fall.truck_price)),
+    jobs: file.falls.map(fall => measure(file.yard.piles, fall.cover, fall.truck_price)),
   }
 }
 
-// The job has a patch for each of the yard's `patch_squares`, in the same order.
-pub fn measure(courtyard: Yard, truck_price: Amount) -> Job {
-  // The job has all of the yard's snow.
-  claim result.patches.sum(patch => Int(patch.snow)) == courtyard.snow.sum()
+// The job has a patch for each of the cover's `patch_squares`, in the same order.
+pub fn measure(piles: [Pile], cover: Cover, truck_price: Amount) -> Job {
+  // The job has all of the fall's snow.
+  claim result.patches.sum(patch => Int(patch.snow)) == cover.snow.sum()
 
   // Each patch has its own square's snow and distances, and the truck has its price.
-  claim terms.is_job_for(courtyard, truck_price, result)
+  claim terms.is_job_for(piles, cover, truck_price, result)
 
-  squares = courtyard.patch_squares()
-  piles = courtyard.piles
-  blocked = courtyard.ground.map(ground => if ground is :obstacle { u8(1) } else { 0 })
+  squares = cover.patch_squares()
+  blocked = cover.grid.ground.map(ground => if ground is :obstacle { u8(1) } else { 0 })
 
   // One pile at a time, so that only one list as large as the yard is held.
-  by_pile = piles.map(pile => distances_to(courtyard, blocked, squares, pile.square))
+  by_pile = piles.map(pile => distances_to(cover.grid, blocked, squares, pile.square))
   patches = List.filled_by(squares.size, at => Patch {
-    snow: courtyard.snow[squares[at]],
+    snow: cover.snow[squares[at]],
     distances: by_pile.map(distances => distances[at]),
   })
 
   Job { patches, truck_price }
 }
 
-fn distances_to(courtyard: Yard, blocked: [u8], squares: [Int], goal: Size) -> List<Amount?> {
+fn distances_to(grid: Grid, blocked: [u8], squares: [Int], goal: Size) -> List<Amount?> {
   claim result.size == squares.size
-  claim every at, square in squares { terms.is_distance(courtyard, square, goal, result[at]) }
+  claim every at, square in squares { terms.is_distance(grid, square, goal, result[at]) }
 
   // The check needs the distance from every square, with snow or without.
   everywhere = List.filled_by(blocked.size, square => Int(square))
-  steps = OldModule.measure(blocked, courtyard.width, everywhere, [goal])
-  if not routes.are_distances_to(courtyard, goal, steps) {
+  steps = OldModule.measure(blocked, grid.width, everywhere, [goal])
+  if not routes.are_distances_to(grid, goal, steps) {
     panic("the old module's distances are wrong")
   }
 

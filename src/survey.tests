@@ -6,8 +6,8 @@ import ./yard_file
 
 fn day_in(text: Str) -> Winter {
   file = yard_file.parse(text)
-  job = measure(file.today().yard, file.today().truck_price)
-  day_with(job.patches, file.today().yard.piles.map(pile => pile.room), job.truck_price)
+  job = measure(file.yard.piles, file.falls[0].cover, file.falls[0].truck_price)
+  day_with(job.patches, file.yard.piles.map(pile => pile.room), job.truck_price)
 }
 
 test "pushes cross exits, drains and piles, but not obstacles" {

@@ -1,47 +1,50 @@
 // What a yard's job is, what makes a plan valid, and what it costs. Claims are stated in these
 // terms, which call none of the code that they judge.
+import ./cover { Cover }
+import ./grid { Grid }
 import ./plans { Job, Patch, Plan, Split }
 import ./routes { Route, is_cut_off, is_shortest }
 import ./winters { Winter }
-import ./yard { Amount, Pile, Yard }
+import ./yard { Amount, Pile }
 import ./yard_file { YardFile }
 
 // The winter has the file's piles, and each fall's own thaw, snow and price.
 pub spec fn is_winter_for(file: YardFile, winter: Winter) -> Bool {
-  winter.jobs.size == file.falls.size and every at, fall in file.falls {
-    winter.piles == fall.yard.piles
-      and winter.thaws[at] == fall.thaw
-      and is_job_for(fall.yard, fall.truck_price, winter.jobs[at])
-  }
-}
-
-// The job has a patch for each square that has snow, in reading order.
-pub spec fn is_job_for(courtyard: Yard, truck_price: Int, job: Job) -> Bool {
-  squares = snowy_squares(courtyard)
-  job.truck_price == truck_price
-    and job.patches.size == squares.size
-    and every at, patch in job.patches { is_patch_on(courtyard, squares[at], patch) }
-}
-
-pub spec fn snowy_squares(courtyard: Yard) -> [Int] {
-  range_list(0, courtyard.snow.size).filter(square => (courtyard.snow.get(square) else 0) > 0)
-}
-
-// The patch has this square's snow, and its true distance to each pile.
-pub spec fn is_patch_on(courtyard: Yard, square: Int, patch: Patch) -> Bool {
-  courtyard.snow.get(square) == patch.snow
-    and patch.distances.size == courtyard.piles.size
-    and every at, pile in courtyard.piles {
-      is_distance(courtyard, square, pile.square, patch.distances[at])
+  winter.piles == file.yard.piles
+    and winter.jobs.size == file.falls.size
+    and every at, fall in file.falls {
+      winter.thaws[at] == fall.thaw
+        and is_job_for(file.yard.piles, fall.cover, fall.truck_price, winter.jobs[at])
     }
 }
 
-pub spec fn is_distance(courtyard: Yard, from: Int, to: Int, distance: Amount?) -> Bool {
+// The job has a patch for each square that has snow, in reading order.
+pub spec fn is_job_for(piles: [Pile], cover: Cover, truck_price: Int, job: Job) -> Bool {
+  squares = snowy_squares(cover)
+  job.truck_price == truck_price
+    and job.patches.size == squares.size
+    and every at, patch in job.patches { is_patch_on(piles, cover, squares[at], patch) }
+}
+
+pub spec fn snowy_squares(cover: Cover) -> [Int] {
+  range_list(0, cover.snow.size).filter(square => (cover.snow.get(square) else 0) > 0)
+}
+
+// The patch has this square's snow, and its true distance to each pile.
+pub spec fn is_patch_on(piles: [Pile], cover: Cover, square: Int, patch: Patch) -> Bool {
+  cover.snow.get(square) == patch.snow
+    and patch.distances.size == piles.size
+    and every at, pile in piles {
+      is_distance(cover.grid, square, pile.square, patch.distances[at])
+    }
+}
+
+pub spec fn is_distance(grid: Grid, from: Int, to: Int, distance: Amount?) -> Bool {
   opaque
 
   match distance {
-    some(count) => is_shortest(courtyard, from, to, count)
-    none => is_cut_off(courtyard, from, to)
+    some(count) => is_shortest(grid, from, to, count)
+    none => is_cut_off(grid, from, to)
   }
 }
 
@@ -250,12 +253,12 @@ proof fn snow_stays_until_it_melts(
 }
 
 // Whatever a plan pushes has a way to its pile around the obstacles, of the length that's paid for.
-pub proof fn no_push_crosses_an_obstacle(courtyard: Yard, job: Job, plan: Plan) {
-  require is_job_for(courtyard, job.truck_price, job), clears_all(job, plan)
-  claim every at, square in snowy_squares(courtyard) {
-    every number, pile in courtyard.piles {
+pub proof fn no_push_crosses_an_obstacle(piles: [Pile], cover: Cover, job: Job, plan: Plan) {
+  require is_job_for(piles, cover, job.truck_price, job), clears_all(job, plan)
+  claim every at, square in snowy_squares(cover) {
+    every number, pile in piles {
       sent(plan.splits[at], number) == 0 or any route: Route {
-        route.leads(courtyard, square, pile.square)
+        route.leads(cover.grid, square, pile.square)
           and route.steps() == steps(job.patches[at], number)
       }
     }

@@ -1,19 +1,19 @@
 // Reads a yard file, which README.md describes.
-import ./yard { Amount, Ground, Pile, Yard, max_amount }
+import ./cover { Cover }
+import ./grid { Grid, Ground }
+import ./yard { Amount, Pile, Yard, max_amount }
 
 const max_falls = 200  // not counting today
 
-// `yard` has only this fall's snow and parking on it, and `thaw` comes before that snow.
-pub data Fall { thaw: Amount, yard: Yard, truck_price: Amount }
+// `thaw` comes before the fall's snow.
+pub data Fall { thaw: Amount, cover: Cover, truck_price: Amount }
 
-// Today's snow is fall 0. Every fall's yard has the piles as their lines gave them.
-pub data YardFile { falls: List<Fall> }
-  where falls.size > 0, falls.all(fall => fall.yard.piles == falls[0].yard.piles)
-
-pub fn YardFile.today(self) -> read Fall { @falls[0] }
+// Today's snow is fall 0.
+pub type YardFile { pub readonly yard: Yard, pub readonly falls: List<Fall> }
+  claim @falls.size > 0 and every fall in @falls { fall.cover.lies_on(@yard) }
 
 // A fall that's being read. It has a price once it has a truck line of its own.
-type Draft { thaw: Amount, yard: Yard, price: Amount? = none }
+type Draft { thaw: Amount, cover: Cover, price: Amount? = none }
 
 // What's wrong with a file, in words for the person who wrote it.
 pub data Mistake { message: Text }
@@ -42,42 +42,49 @@ pub fn parse(text: Str) -> YardFile {
     if first.is_letter() { statements.push(line) } else { rows.push(line) }
   }
 
-  var drafts: List<Draft> = [Draft { thaw: 0, yard: parse_map(rows) }]
-  for line in statements { line.apply(edit drafts) }
+  (map, digits) = parse_map(rows)
+  var courtyard = Yard(map)
+  var drafts: List<Draft> = [Draft { thaw: 0, cover: todays_cover(courtyard, digits) }]
+  for line in statements { line.apply(edit courtyard, edit drafts) }
 
   var truck_price = drafts[0].price
     else fail Mistake { message: "the truck needs a price, as in: truck 30" }
   var falls = List<Fall>()
   for draft in take drafts {
     truck_price = draft.price else truck_price
-    falls.push(Fall { thaw: draft.thaw, yard: draft.yard, truck_price })
+    falls.push(Fall { thaw: draft.thaw, cover: draft.cover, truck_price })
   }
 
-  YardFile { falls }
+  YardFile { yard: courtyard, falls }
 }
 
-// A statement begins a fall, or adds to the last one.
-fn Line.apply(self, edit drafts: List<Draft>) {
+spec fn all_lie_on(drafts: [Draft], courtyard: Yard) -> Bool {
+  drafts.size > 0 and every draft in drafts { draft.cover.lies_on(courtyard) }
+}
+
+// A statement adds a pile, begins a fall, or adds to the last one.
+fn Line.apply(self, edit courtyard: Yard, edit drafts: List<Draft>) {
+  proved require all_lie_on(drafts, courtyard)
+  claim all_lie_on(drafts, courtyard)
+
   // Nothing reaches back to an earlier fall, and a new fall starts with nothing parked.
   claim every at, before in old drafts {
-    if at < drafts.size - 1 { drafts[at] == before }
+    if at < drafts.size - 1 { drafts[at] == before and courtyard == old courtyard }
   }
 
-  claim if drafts.size > (old drafts).size {
-    drafts[drafts.size - 1].yard.ground == drafts[0].yard.drawn.value
-  }
+  claim if drafts.size > (old drafts).size { drafts[drafts.size - 1].cover.grid == courtyard.map }
 
   // No line changes the map, or clears away what's been parked.
+  claim courtyard.map == old courtyard.map
   claim drafts.size >= (old drafts).size and every at, before in old drafts {
-    drafts[at].yard.drawn == before.yard.drawn and every square, ground in before.yard.ground {
-      if ground is :obstacle { drafts[at].yard.ground[square] is :obstacle }
-    }
+    drafts[at].cover.grid.only_adds_obstacles_to(before.cover.grid)
   }
 
   // No line takes away any snow that's been entered.
   claim every at, before in old drafts {
-    every square in 0..before.yard.snow.size {
-      drafts[at].yard.entered_on(square) >= before.yard.entered_on(square)
+    every square in 0..before.cover.snow.size {
+      drafts[at].cover.entered_on(courtyard, square)
+        >= before.cover.entered_on(old courtyard, square)
     }
   }
 
@@ -89,25 +96,25 @@ fn Line.apply(self, edit drafts: List<Draft>) {
     }
     ["pile", ..] if last > 0 => fail @mistake("piles come before the first fall")
     ["pile", letter, "at", row, column, "room", room] => {
-      @add_pile(edit drafts[last].yard, letter, row, column, room, holds: none)
+      @add_pile(edit courtyard, drafts[0].cover.grid, letter, row, column, room, holds: none)
     }
     ["pile", letter, "at", row, column, "room", room, "holds", holds] => {
-      @add_pile(edit drafts[last].yard, letter, row, column, room, holds)
+      @add_pile(edit courtyard, drafts[0].cover.grid, letter, row, column, room, holds)
     }
     ["snow", amount, "at", row, column] => {
-      edit courtyard = drafts[last].yard
       units = @amount(amount)
       square = @square(courtyard, row, column)
-      courtyard.add_snow(square, units) catch refusal { fail @mistake(refusal.message()) }
+      drafts[last].cover.add_snow(square, units) catch refusal { fail @mistake(refusal.message()) }
     }
     ["parked", "from", row, column, "to", other_row, other_column] => {
-      edit courtyard = drafts[last].yard
       corner = @square(courtyard, row, column)
       opposite = @square(courtyard, other_row, other_column)
-      courtyard.park(corner, opposite) catch refusal { fail @mistake(refusal.message()) }
+      drafts[last].cover.park(courtyard, corner, opposite) catch refusal {
+        fail @mistake(refusal.message())
+      }
     }
-    ["fall", depth] => @add_fall(edit drafts, depth, thaw: none)
-    ["fall", depth, "after", "thaw", thaw] => @add_fall(edit drafts, depth, thaw)
+    ["fall", depth] => @add_fall(courtyard, edit drafts, depth, thaw: none)
+    ["fall", depth, "after", "thaw", thaw] => @add_fall(courtyard, edit drafts, depth, thaw)
     ["truck", ..] => fail @mistake("expected truck PRICE")
     ["pile", ..] =>
       fail @mistake("expected pile LETTER at ROW COLUMN room UNITS, and perhaps holds UNITS")
@@ -118,7 +125,8 @@ fn Line.apply(self, edit drafts: List<Draft>) {
   }
 }
 
-fn parse_map(rows: [Line]) -> Yard {
+// Returns the map, and the snow that its digits give each square.
+fn parse_map(rows: [Line]) -> (Grid, List<Amount>) {
   first = rows.first() else fail Mistake { message: "there's no map" }
   width = first.text.char_count()
 
@@ -145,14 +153,18 @@ fn parse_map(rows: [Line]) -> Yard {
     }
   }
 
-  var courtyard = Yard.new(width, squares.map(((ground, _)) => ground))
-  for square, (_, units) in squares {
+  (Grid(width, squares.map(((ground, _)) => ground)), squares.map(((_, units)) => units))
+}
+
+fn todays_cover(courtyard: Yard, digits: [Amount]) -> Cover {
+  var cover = Cover(courtyard, depth: 0)
+  for square, units in digits {
     if units > 0 {
-      courtyard.add_snow(square, units) catch _ { panic("bare paving takes a digit's snow") }
+      cover.add_snow(square, units) catch _ { panic("bare paving takes a digit's snow") }
     }
   }
 
-  courtyard
+  cover
 }
 
 // Returns a square's ground and the snow on it.
@@ -164,12 +176,15 @@ fn parse_square(symbol: Char) -> (Ground, Amount)? {
 fn Line.add_pile(
   self,
   edit courtyard: Yard,
+  today: Grid,
   letter: Str,
   row: Str,
   column: Str,
   room: Str,
   holds: Str?,
 ) {
+  proved require today.only_adds_obstacles_to(courtyard.map)
+
   name = @letter(letter)
   square = @square(courtyard, row, column)
   (free, held) = (@amount(room), @amount_or_zero(holds))
@@ -178,14 +193,14 @@ fn Line.add_pile(
   }
 
   pile = Pile { letter: name, square, room: free, holds: held }
-  courtyard.add_pile(pile) catch refusal { fail @mistake(refusal.message()) }
+  courtyard.add_pile(pile, today) catch refusal { fail @mistake(refusal.message()) }
 }
 
-fn Line.add_fall(self, edit drafts: List<Draft>, depth: Str, thaw: Str?) {
+fn Line.add_fall(self, courtyard: Yard, edit drafts: List<Draft>, depth: Str, thaw: Str?) {
   if drafts.size > max_falls { fail @mistake("a winter has at most {max_falls} falls") }
 
-  covered = drafts[0].yard.with_fall(@amount(depth))
-  drafts.push(Draft { thaw: @amount_or_zero(thaw), yard: covered })
+  cover = Cover(courtyard, @amount(depth))
+  drafts.push(Draft { thaw: @amount_or_zero(thaw), cover })
 }
 
 fn Line.amount(self, word: Str) -> Amount {
@@ -204,6 +219,6 @@ fn Line.letter(self, word: Str) -> Char {
 }
 
 fn Line.square(self, courtyard: Yard, row: Str, column: Str) -> Size {
-  courtyard.square_at(@amount(row), @amount(column))
+  courtyard.map.square_at(@amount(row), @amount(column))
     else fail @mistake("row {row}, column {column} is off the map")
 }

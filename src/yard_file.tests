@@ -1,6 +1,8 @@
 import random
 import ./sketches { random_sketch }
 
+fn YardFile.today(self) -> read Fall { @falls[0] }
+
 test "a file with every kind of line" {
   file = parse("""
     // Statements may come before the map.
@@ -13,27 +15,27 @@ test "a file with every kind of line" {
     snow 12 at 2 1
     snow 100 at 1 2
     """)
-  expect file.today().truck_price == 30 and file.today().yard.width == 3
-  expect file.today().yard.ground == [:paving, :paving, :obstacle, :exit, :drain, :paving]
-  expect file.today().yard.snow == [0, 103, 0, 12, 0, 9]
-  expect file.today().yard.piles
+  expect file.today().truck_price == 30 and file.today().cover.grid.width == 3
+  expect file.today().cover.grid.ground == [:paving, :paving, :obstacle, :exit, :drain, :paving]
+  expect file.today().cover.snow == [0, 103, 0, 12, 0, 9]
+  expect file.yard.piles
     == [Pile { letter: 'A', square: 5, room: 0 }, Pile { letter: 'B', square: 0, room: 40 }]
 }
 
 test "a pile may already hold snow, up to the limit with its room" {
   file = parse(".3\npile A at 1 1 room 1 holds 999999999\ntruck 7")
-  expect file.today().yard.piles == [Pile { letter: 'A', square: 0, room: 1, holds: 999_999_999 }]
-  expect file.today().yard.snow == [0, 3]
+  expect file.yard.piles == [Pile { letter: 'A', square: 0, room: 1, holds: 999_999_999 }]
+  expect file.today().cover.snow == [0, 3]
 }
 
 test "a date or a ruled line that fits the map is a row, unless it's a comment" {
-  expect parse("8.1.2027\n........\n========\ntruck 5").today().yard.ground.size == 24
+  expect parse("8.1.2027\n........\n========\ntruck 5").today().cover.grid.ground.size == 24
   expect parse("// 8.1.2027\n........\n// ========\ntruck 5") == parse("........\ntruck 5")
 }
 
 test "a file that was saved on Windows" {
-  expect parse("\u{feff}12\r\n34\r\ntruck 5\r\n").today().yard.snow == [1, 2, 3, 4]
-  expect parse("12 // converted twice\r\r\ntruck 5\r\r\n").today().yard.snow == [1, 2]
+  expect parse("\u{feff}12\r\n34\r\ntruck 5\r\n").today().cover.snow == [1, 2, 3, 4]
+  expect parse("12 // converted twice\r\r\ntruck 5\r\r\n").today().cover.snow == [1, 2]
 }
 
 fn mistake_in(text: Str) -> Text {
@@ -125,8 +127,8 @@ test "each square is where its symbol was drawn, or the file is refused" (seed: 
   places = places_in(text, tab_width: each(4, 8))
   (top, left) = places[0]
   expect List.filled_by(
-    file.today().yard.ground.size,
-    square => file.today().yard.position_of(square),
+    file.today().cover.grid.ground.size,
+    square => file.today().cover.grid.position_of(square),
   ) == places.map(((line, column)) => (line - top + 1, column - left + 1))
 }
 
@@ -226,7 +228,7 @@ test "the map is today's wherever it stands, and a price lasts until the next" {
     truck 5
     fall 2
     """)
-  expect file.falls.map(fall => fall.yard.snow)
+  expect file.falls.map(fall => fall.cover.snow)
     == [[0, 3, 1], [0, max_amount, max_amount], [2, 0, 0], [0, 2, 2]]
   expect file.falls.map(fall => fall.thaw) == [0, 0, max_amount, 0]
   expect file.falls.map(fall => fall.truck_price) == [9, 9, 5, 5]
@@ -252,9 +254,7 @@ test "mistakes in a winter" {
   expect mistake_in(".\nfall 1\ntruck 9") == "the truck needs a price, as in: truck 30"
 }
 
-fn picture_of(courtyard: Yard) -> Text {
-  courtyard.ground.map(ground => "{ground.symbol}").join("")
-}
+fn picture_of(grid: Grid) -> Text { grid.ground.map(ground => "{ground.symbol}").join("") }
 
 test "parking belongs to the fall above it, and the depth that it keeps off isn't left for the next" {
   file = parse("""
@@ -269,8 +269,8 @@ test "parking belongs to the fall above it, and the depth that it keeps off isn'
     parked from 1 3 to 1 4
     fall 2
     """)
-  expect file.falls.map(fall => picture_of(fall.yard)) == [".##@#", "..###", "..=@#"]
-  expect file.falls.map(fall => fall.yard.snow)
+  expect file.falls.map(fall => picture_of(fall.cover.grid)) == [".##@#", "..###", "..=@#"]
+  expect file.falls.map(fall => fall.cover.snow)
     == [[3, 0, 0, 5, 0], [0, 7, 0, 0, 0], [0, 2, 2, 2, 0]]
 }
 
@@ -320,7 +320,7 @@ test "a damaged file is refused, or has its piles on paving" (position: u8, symb
   if symbol is some(other) { symbols[index] = other } else { symbols.truncate(index) }
 
   file = parse(symbols.map(c => "{c}").join("")) catch _ { return }
-  expect file.today().yard.piles.all(pile => file.today().yard.ground[pile.square] is :paving)
+  expect file.yard.piles.all(pile => file.today().cover.grid.ground[pile.square] is :paving)
 }
 
 test "a large yard with a snow line for every square loses none of them" {
@@ -330,7 +330,7 @@ test "a large yard with a snow line for every square loses none of them" {
     text.add("snow {units} at {square / 300 + 1} {square % 300 + 1}\n")
   }
 
-  expect parse(text).today().yard.snow == depths
+  expect parse(text).today().cover.snow == depths
 }
 
 test "a large yard with a parked line for every other square blocks just those" {
@@ -342,5 +342,5 @@ test "a large yard with a parked line for every other square blocks just those" 
     text.add("parked from {place} to {place}\n")
   }
 
-  expect parse(text).today().yard.ground == ground
+  expect parse(text).today().cover.grid.ground == ground
 }

@@ -1,6 +1,8 @@
 // Draws the yard, with each patch lettered by where its snow goes.
+import ./cover { Cover }
+import ./grid { Ground }
 import ./plans { Plan, Split }
-import ./yard { Pile, Yard }
+import ./yard { Pile }
 
 const legend = "A pile   a to pile A   ^ hauled   + split   # obstacle   = exit   @ drain\n"
 
@@ -26,25 +28,25 @@ fn shares_of(split: Split, piles: [Pile]) -> List<Share> {
 }
 
 // A patch gets a note below the map if it's split, or if a pile, an exit or a drain hides it.
-pub fn draw(courtyard: Yard, plan: Plan) -> Text {
-  var symbols = courtyard.ground.map(ground => ground.symbol), notes = ""
-  for pile in courtyard.piles { symbols[pile.square] = pile.letter }
+pub fn draw(piles: [Pile], cover: Cover, plan: Plan) -> Text {
+  var symbols = cover.grid.ground.map(ground => ground.symbol), notes = ""
+  for pile in piles { symbols[pile.square] = pile.letter }
 
-  for at, square in courtyard.patch_squares() {
-    shares = shares_of(plan.splits[at], courtyard.piles)
-    is_hidden = symbols[square] != yard.Ground.paving.symbol
+  for at, square in cover.patch_squares() {
+    shares = shares_of(plan.splits[at], piles)
+    is_hidden = symbols[square] != Ground.paving.symbol
     if not is_hidden {
       symbols[square] = if shares is [only] { only.symbol } else { '+' }
     }
 
     if is_hidden or shares.size > 1 {
-      (row, column) = courtyard.position_of(square)
+      (row, column) = cover.grid.position_of(square)
       destinations = shares.map(share => share.description).join(", ")
       notes.add("Row {row}, column {column}: {destinations}\n")
     }
   }
 
-  picture = with_rulers(symbols, courtyard.width) + "\n" + legend
+  picture = with_rulers(symbols, cover.grid.width) + "\n" + legend
   if notes.is_empty() { picture } else { picture + "\n" + notes }
 }
 

@@ -12,7 +12,7 @@ test "every symbol, and a note for each patch that the map can't show" {
     truck 9
     """)
   plan = plan_of([[1, 0, 0], [2, 0, 0], [0, 0, 3], [0, 4, 0], [2, 0, 0], [0, 0, 3], [1, 2, 2]])
-  expect draw(file.today().yard, plan) == """
+  expect draw(file.yard.piles, file.falls[0].cover, plan) == """
        1       5
     1  C c ^ k #
     2  = @ . + K
