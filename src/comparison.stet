@@ -1,4 +1,4 @@
-// Neither the C module nor the flow solver is proved, so their plans are checked here.
+// The C module and the two solvers aren't proved, so their plans are checked here.
 import ./bound
 import ./flow
 import ./plans { Plan }

@@ -1,7 +1,7 @@
 // What all the falls share: a courtyard's map and its piles. One fall's part is in cover.stet.
 import ./grid { Grid, Ground }
 
-// The flow solver counts in 32 bits, and needs room to double a price.
+// Both solvers keep their costs in 32 bits, and need room to double a price.
 pub const max_amount = 1_000_000_000
 
 // Whole units of snow, or the cost of moving one of them.
