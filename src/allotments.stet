@@ -20,6 +20,8 @@ pub type Bits = Int where 0 <= it < 32
 // extra cost of sending one of those units there instead.
 type Place { shares: Map<Int, Int> = Map(), detours: List<Int> }
 
+pub fn truck_place(pile_count: Size) -> Size { pile_count }
+
 // All the snow starts on the truck.
 pub fn Allotment.new(job: Job, pile_count: Size) -> Allotment {
   var costs = List<u32>()
@@ -30,11 +32,12 @@ pub fn Allotment.new(job: Job, pile_count: Size) -> Allotment {
 
   places = List.filled(pile_count + 1, Place { detours: List.filled(pile_count + 1, 0) })
   var allotment = Allotment { costs, places }
+  truck = truck_place(pile_count)
   for at, patch in job.patches {
-    if patch.snow > 0 { allotment.places[pile_count].shares[at] = patch.snow }
+    if patch.snow > 0 { allotment.places[truck].shares[at] = patch.snow }
   }
 
-  allotment.find_detours(pile_count)
+  allotment.find_detours(truck)
   allotment
 }
 
@@ -114,12 +117,12 @@ pub fn Allotment.reprice(edit self, rough_bits: Bits, tolls: [Int]) {
 }
 
 pub fn Allotment.plan(self) -> Plan {
-  truck = @places.size - 1
+  pile_count = @places.size - 1
   var splits =
-    List.filled(@costs.size / @places.size, Split { piled: List.filled(truck, 0), hauled: 0 })
+    List.filled(@costs.size / @places.size, Split { piled: List.filled(pile_count, 0), hauled: 0 })
   for at, place in @places {
     for patch, units in place.shares {
-      if at == truck {
+      if at == truck_place(pile_count) {
         splits[patch].hauled = Amount(units)
       } else {
         splits[patch].piled[at] = Amount(units)

@@ -46,14 +46,14 @@ pub fn least_cost(winter: Winter, hint: [Plan]) -> i128 {
 // is Bellman-Ford, so for a cheapest plan it settles within one round for each toll.
 fn tolls_for(winter: Winter, plans: [Plan]) -> List<List<Size>> {
   pile_count = winter.piles.size
-  links = links_in(winter, plans)
+  spare_rooms = spare_rooms_in(winter, plans)
 
   var tolls: List<List<Size>> = List.filled(winter.jobs.size, List.filled(pile_count, 0))
   for _ in 0..winter.jobs.size * pile_count {
     before = copy tolls
     for fall, job in winter.jobs { raise_tolls(job, plans[fall], edit tolls[fall]) }
-    for link in links {
-      tolls[link.to][link.pile] = max(tolls[link.to][link.pile], tolls[link.from][link.pile])
+    for spare in spare_rooms {
+      tolls[spare.to][spare.pile] = max(tolls[spare.to][spare.pile], tolls[spare.from][spare.pile])
     }
 
     if tolls == before { break }
@@ -64,25 +64,29 @@ fn tolls_for(winter: Winter, plans: [Plan]) -> List<List<Size>> {
 
 // Room that a pile didn't use at the fall `to` could be used at the fall `from`, so its toll at
 // `to` has to be at least as high.
-type Link { pile: Size, from: Size, to: Size }
+type SpareRoom { pile: Size, from: Size, to: Size }
 
 // They're in an order that carries a toll along a whole run of falls in one round.
-fn links_in(winter: Winter, plans: [Plan]) -> List<Link> {
-  var links = List<Link>()
+fn spare_rooms_in(winter: Winter, plans: [Plan]) -> List<SpareRoom> {
+  var spare_rooms = List<SpareRoom>()
   for pile in 0..winter.piles.size {
     rooms = winter.rooms(plans, pile)
     for fall in 1..plans.size {
       had_room_left = plans[fall - 1].load(pile) < rooms[fall - 1]
-      if had_room_left { links.push(Link { pile, from: fall - 1, to: fall }) }
+      if had_room_left {
+        spare_rooms.push(SpareRoom { pile, from: fall - 1, to: fall })
+      }
     }
 
     for fall in reverse 1..plans.size {
       has_snow_left = rooms[fall] < winter.piles[pile].capacity()
-      if has_snow_left { links.push(Link { pile, from: fall, to: fall - 1 }) }
+      if has_snow_left {
+        spare_rooms.push(SpareRoom { pile, from: fall, to: fall - 1 })
+      }
     }
   }
 
-  links
+  spare_rooms
 }
 
 fn raise_tolls(job: Job, plan: Plan, edit tolls: List<Size>) {

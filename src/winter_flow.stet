@@ -15,7 +15,7 @@
 // moving. Snow that hasn't reached the sink is a node's surplus. Tolls rise until it has all moved
 // on, and the plan is then a cheapest one. So that tolls never have far to rise, that's done first
 // with only the costs' highest bit, and then again with each further bit.
-import ./allotments { Allotment, Bits }
+import ./allotments { Allotment, Bits, truck_place }
 import ./melting
 import ./plans { Plan }
 import ./unit_costs { truck_cost }
@@ -24,10 +24,22 @@ import ./winters { Winter }
 // An edge that costs nothing. Links come in pairs, so link `number ^ 1` undoes link `number`.
 type Link { to: Int, spare: Int }
 
-// The nodes are each fall's places in turn, and then the sink. A node whose surplus is negative has
-// a shortage: it has passed on more than it now gets, or it's the sink and is still waiting.
+// The nodes are numbered through each fall's places in turn, and then comes the sink.
+type Nodes { fall_count: Size, place_count: Size }
+
+fn Nodes.at(self, fall: Int, place: Int) -> Int { fall * @place_count + place }
+
+fn Nodes.sink(self) -> Int { @fall_count * @place_count }
+
+// The sink has neither.
+fn Nodes.fall_and_place(self, node: Int) -> (Int, Int)? {
+  if node == @sink() { none } else { (node / @place_count, node % @place_count) }
+}
+
+// A node whose surplus is negative has a shortage: it has passed on more than it now gets, or it's
+// the sink and is still waiting.
 type Network {
-  place_count: Size,
+  nodes: Nodes,
   falls: List<Allotment>,
   links: List<Link> = [],
   links_from: List<List<Int>>,
@@ -49,10 +61,11 @@ pub fn solve(winter: Winter) -> List<Plan> {
 }
 
 fn Network.new(winter: Winter) -> Network {
-  place_count = winter.piles.size + 1
-  sink = winter.jobs.size * place_count
+  truck = truck_place(winter.piles.size)
+  nodes = Nodes { fall_count: winter.jobs.size, place_count: truck + 1 }
+  sink = nodes.sink()
   var network = Network {
-    place_count,
+    nodes,
     falls: winter.jobs.map(job => Allotment(job, winter.piles.size)),
     links_from: List.filled(sink + 1, []),
     tolls: List.filled(sink + 1, 0),
@@ -61,20 +74,19 @@ fn Network.new(winter: Winter) -> Network {
 
   for fall, thaw in winter.thaws {
     for at, pile in winter.piles {
-      node = fall * place_count + at
+      node = nodes.at(fall, at)
       if fall == 0 {
         network.link(node, sink, melting.room_after_thaw(pile, pile.room, thaw))
       } else {
         freed = melting.room_after_thaw(pile, 0, thaw)
         network.link(node, sink, freed)
-        network.link(node, node - place_count, pile.capacity() - freed)
+        network.link(node, nodes.at(fall - 1, at), pile.capacity() - freed)
       }
     }
 
-    truck = fall * place_count + winter.piles.size
-    snow = network.falls[fall].load(winter.piles.size)
-    network.link(truck, sink, Int.max_value())
-    network.surplus[truck] = snow
+    snow = network.falls[fall].load(truck)
+    network.link(nodes.at(fall, truck), sink, Int.max_value())
+    network.surplus[nodes.at(fall, truck)] = snow
     network.surplus[sink] -= snow
   }
 
@@ -92,11 +104,11 @@ fn Network.link(edit self, from: Int, to: Int, capacity: Int) {
 // Takes one more bit of the costs into account, which doubles their scale.
 fn Network.refine(edit self, rough_bits: Bits) {
   for edit toll in @tolls { toll *= 2 }
-  for at, edit fall in @falls {
-    first = at * @place_count
-    for place in 0..@place_count { @surplus[first + place] -= fall.load(place) }
-    fall.reprice(rough_bits, @tolls[first..first + @place_count])
-    for place in 0..@place_count { @surplus[first + place] += fall.load(place) }
+  count = @nodes.place_count
+  for fall, edit allotment in @falls {
+    for place in 0..count { @surplus[@nodes.at(fall, place)] -= allotment.load(place) }
+    allotment.reprice(rough_bits, @tolls[@nodes.at(fall, 0)..@nodes.at(fall, count)])
+    for place in 0..count { @surplus[@nodes.at(fall, place)] += allotment.load(place) }
   }
 }
 
@@ -128,14 +140,14 @@ fn Network.pass_along_links(edit self, node: Int, distances: [Distance]) {
 }
 
 fn Network.pass_by_detours(edit self, node: Int, distances: [Distance]) {
-  edit fall = @falls.get(node / @place_count) else return  // The sink has no fall.
-  place = node % @place_count
-  for other in 0..@place_count {
-    to = node - place + other
+  (fall, place) = @nodes.fall_and_place(node) else return
+  edit allotment = @falls[fall]
+  for other in 0..@nodes.place_count {
+    to = @nodes.at(fall, other)
     if distances[to] >= distances[node] { continue }
-    if fall.detour(place, other) != @tolls[node] - @tolls[to] { continue }
+    if allotment.detour(place, other) != @tolls[node] - @tolls[to] { continue }
 
-    units = fall.divert(place, other, most: @surplus[node])
+    units = allotment.divert(place, other, most: @surplus[node])
     @surplus[node] -= units
     @surplus[to] += units
     if @surplus[node] == 0 { return }
@@ -195,11 +207,11 @@ fn Network.offer_ways_into(self, node: Int, distance: Distance, edit search: Sea
     if @links[number ^ 1].spare > 0 { search.offer(from, toll - @tolls[from], edges) }
   }
 
-  fall = @falls.get(node / @place_count) else return
-  place = node % @place_count
-  for other in 0..@place_count {
-    from = node - place + other
-    detour = fall.detour(other, place) else continue
+  (fall, place) = @nodes.fall_and_place(node) else return
+  allotment = @falls[fall]
+  for other in 0..@nodes.place_count {
+    from = @nodes.at(fall, other)
+    detour = allotment.detour(other, place) else continue
     search.offer(from, detour + toll - @tolls[from], edges)
   }
 }
