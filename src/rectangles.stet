@@ -57,7 +57,7 @@ pub fn Rectangle.fill<T: Plain>(self, edit items: [T], item: T) {
     }
 
     (start, end) = @span(row)
-    items[start..end].fill(item)
+    for square in start..end { items[square] = item }
   }
 }
 
