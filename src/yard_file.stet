@@ -67,12 +67,16 @@ fn Line.apply(self, edit courtyard: Yard, edit drafts: List<Draft>) {
   proved require all_lie_on(drafts, courtyard)
   claim all_lie_on(drafts, courtyard)
 
-  // Nothing reaches back to an earlier fall, and a new fall starts with nothing parked.
+  // Nothing reaches back to an earlier fall, and a new fall starts with nothing parked or entered.
   claim every at, before in old drafts {
     if at < drafts.size - 1 { drafts[at] == before and courtyard == old courtyard }
   }
 
-  claim if drafts.size > (old drafts).size { drafts[drafts.size - 1].cover.grid == courtyard.map }
+  claim every draft in drafts[(old drafts).size..] {
+    draft.cover.grid == courtyard.map and every square in 0..draft.cover.snow.size {
+      draft.cover.entered_on(courtyard, square) == 0
+    }
+  }
 
   // No line changes the map, or clears away what's been parked.
   claim courtyard.map == old courtyard.map
