@@ -1,14 +1,13 @@
 # Where the Snow Goes
 
-Plans which pile each patch of a courtyard's snow is pushed to, and what's left for the truck. The caretakers' old C module, in old/, measures the pushing distances and sends each patch to the nearest pile with room. This command keeps those distances, assigns all the patches together by minimum-cost flow, and shows what that saves. It can also plan a whole [winter](#winters) of falls and thaws.
+This command helps a courtyard's caretakers clear its snow as cheaply as they can. You draw the yard in a text file, with its snow and the piles that still have room. The command tells you which pile to push each square's snow to, and what to leave for the truck. It can also plan a whole [winter](#winters) of snowfalls and thaws.
 
-## Running it
-You need Stet and a C compiler. Keep the folder main.foreign beside the program.
+The caretakers' old C module, in old/, goes through the yard in reading order and sends each square's snow to the nearest pile with room. That fills the handy piles early, and leaves long pushes for the rest. This command keeps the old module's pushing distances, but plans all the squares together, by minimum-cost flow, and shows what that saves.
 
-    stet build
-    tmp/main yards/february.txt
+## Planning a day
+Snow is counted in whole *units*. A unit can be any amount that you like, such as a scoopful, so long as you use it for both the snow and the piles' room. Pushing one unit one square up, down, left or right costs 1. The truck hauls a unit away from anywhere, for a price that you give on the same scale.
 
-With no file, it reads standard input. That file is:
+A yard file has a map, in which a digit is a square of paving with that many units of snow, `.` is bare paving, `#` is an obstacle, `=` is an exit and `@` is a drain. Its other lines place the piles by row and column, add any snow that a digit can't show, and give the truck's price. This is yards/february.txt:
 
 ```text
 // An office courtyard in February. The corners by the door are nearly full.
@@ -30,7 +29,16 @@ snow 2 at 4 10  // on the drain
 truck 40
 ```
 
-It prints:
+To plan it, you need Stet and a C compiler. Run these commands in the project's top folder:
+
+    stet build
+    tmp/main yards/february.txt
+
+The report has three parts:
+
+- The map shows the new plan. A capital letter is a pile, and a small letter is a *patch*, or square of snow, that goes to that pile. `^` is a patch that's hauled, and `+` is one that's split between several places. A patch is listed below the map if it's split, or if it lies on an exit, a drain or a pile's own square.
+- The first table counts units. Room is what a pile can take, Old is what it gets by the old nearest-pile rule, and New is what it gets by the new plan. Left is the room that it has after the new plan. All snow counts every unit that the file gives, and each of them is either piled or hauled.
+- The second table has the cost of each plan, and how much the new one saves.
 
 ```text
    1       5        10        15        20
@@ -65,18 +73,18 @@ Total    3208  2497
 Saved           711
 ```
 
-No snow is lost. If a file is accepted, every unit that its digits and `snow` lines give is piled or hauled, and counted in All snow.
+Both plans fill every pile and haul 12 units, but the new one has shorter pushes, and so costs 711 less.
 
-The map shows the new plan, and Left is the room that a pile has after it. A patch is listed below the map if it's split, or if it lies on an exit, a drain or a pile's own square.
-
-The exit code is 1 for a mistake in the yard file, 2 for a wrong option, a file that can't be read or a missing main.foreign, 3 if output was lost, and 101 if one of the checks below fails or the C module runs out of memory.
+If you name no file, the command reads standard input. If you move the program, keep the folder main.foreign beside it.
 
 ## The yard file
+A file is made of the lines below. Rows and columns count from 1, at the top left. Numbers are whole, from 0 to 1000000000, and `//` begins a comment. Lines end with LF or CR LF, and a file with any other line break inside a line is refused.
+
 | Line | Meaning |
 |-|-|
 | A row of the map | `.` is bare paving, a digit is paving with that many units of snow, `#` is an obstacle, `=` an exit and `@` a drain. All rows are the same width. |
-| `pile LETTER at ROW COLUMN room UNITS` | A pile, from A to Z, with its remaining capacity. The line may end with `holds UNITS`, the snow that's already in it, which is otherwise 0. The two add up to at most 1000000000. |
-| `snow UNITS at ROW COLUMN` | Adds snow to a square, for a deep drift, an exit or a drain. |
+| `pile LETTER at ROW COLUMN room UNITS` | A pile, from A to Z, with its remaining capacity. It needs its own letter and its own square of paving. The line may end with `holds UNITS`, the snow that's already in it, which is otherwise 0. The two add up to at most 1000000000. |
+| `snow UNITS at ROW COLUMN` | Adds snow to a square, for a deep drift, an exit or a drain. The square can't be an obstacle. |
 | `truck PRICE` | The cost of hauling one unit from anywhere. This line is required. |
 | `fall DEPTH`, or `fall DEPTH after thaw UNITS` | Begins the next snowfall of a [winter](#winters). |
 | `parked from ROW COLUMN to ROW COLUMN` | Blocks a rectangle for one fall, where a van or a skip is [parked](#parking). |
@@ -88,11 +96,7 @@ A map is read as it's drawn, so a file is refused at the first row that breaks o
 
 Beware that a ruled line such as `====`, or a date such as `8.1.2027`, is read as a row of the map if it touches the map and is just as wide, since nothing tells it from one. Put `//` before it.
 
-Pushing one unit one square up, down, left or right costs 1. In a file with no `fall` line, at a price no lower than the longest push, the truck only takes snow that has nowhere else to go. At a lower price, it also takes snow wherever that makes the plan cheaper.
-
-Rows and columns count from 1, at the top left. Numbers are whole, from 0 to 1000000000. `//` begins a comment. Lines end with LF or CR LF, and a file with any other line break inside a line is refused.
-
-A yard of 200 by 200 squares with 26 piles takes about 2 seconds. One of 500 by 500 takes about 10 seconds and 900 MB if every square has snow, and one of 1000 by 1000 about 35 seconds and 3.5 GB.
+In a file with no `fall` line, if the truck's price is no lower than the longest push, the truck only takes snow that has nowhere else to go. At a lower price, it also takes snow wherever that makes the plan cheaper, even if a pile has room.
 
 ## Winters
 Planning one snowfall at a time fills the handy corners early. If the file gives the falls and thaws that you expect, they're all planned together with today's snow.
@@ -102,7 +106,7 @@ Planning one snowfall at a time fills the handy corners early. If the file gives
 - The map's digits, wherever the map stands, and the `snow`, `parked` and `truck` lines before the first `fall`, are today's. Today's price is required.
 - A later `snow` or `parked` line belongs to the fall above it. A later `truck` line, at most one for each fall, sets the price from that fall on.
 
-Each fall is all piled or hauled before the next thaw or fall, and piled snow stays until it melts. The old plan applies the nearest-pile rule to each fall in turn, with its own piles and the same thaws. The new plan is the cheapest for the whole winter, and among those, one that hauls the least. The same file always gets the same plan. It may pass over a pile with room, even for the truck, to keep that room for later, so a single fall may cost more.
+Each fall is all piled or hauled before the next thaw or fall, and piled snow stays until it melts. The old plan applies the nearest-pile rule to each fall in turn, with its own piles and the same thaws. The new plan is the cheapest for the whole winter, and among those, one that hauls the least. It may pass over a pile with room, even for the truck, to keep that room for later, so a single fall may cost more.
 
 This is yards/winter.txt:
 
@@ -170,17 +174,6 @@ Saved         118
 
 In each fall's section, Room is what the pile has under the new plan, after the thaw. Winter sums the sections. Its Room is the pile line's, Melted is what the pile lost under the new plan, and Left is its room after the last fall.
 
-These are the longest times that were measured, over plain winters and random ones with thaws, parking and changing prices:
-
-| Yard | Piles | Falls | Seconds |
-|-|-|-|-|
-| 30 by 30 | 8 | 30 | 0.1 |
-| 30 by 30 | 8 | 200 | 0.7 |
-| 30 by 30 | 26 | 200 | 4.7 |
-| 60 by 60 | 8 | 200 | 2.3 |
-
-Memory grows with the snowy squares of all the falls together, by about 0.7 KB for each with 8 piles, and 2 KB with 26.
-
 ## Parking
 A `parked` line names a rectangle by two opposite corners, in either order, with both included. It belongs to the fall above it, or to today if there's none. For that fall alone, its squares count as obstacles. They're drawn as `#`, both plans push around them, and the fall's own depth doesn't land on them. At the next fall they're as the map has them again, and get only that fall's snow, so repeat the line for a van that stays.
 
@@ -193,7 +186,7 @@ truck 40
 parked from 1 2 to 2 3
 ```
 
-Here the 3 units at the top left go around by the bottom row, which is 7 steps where it would have been 3:
+Here the 3 units at the top left go around by the bottom row, which is 7 steps where it would have been 3. The report begins with this map:
 
 ```text
    1
@@ -207,24 +200,42 @@ Here the 3 units at the top left go around by the bottom row, which is 7 steps w
 - A rectangle is also refused if a digit or an earlier `snow` line has given that same fall any snow under it, and the first such square in reading order is named. The digits are today's. A digit 0, a `snow 0` and another fall's snow don't count.
 - A later `snow` line for one of its squares in the same fall is refused, even for 0 units, as on any obstacle.
 
+## Exit codes
+| Code | Meaning |
+|-|-|
+| 0 | The report was printed. |
+| 1 | The yard file has a mistake, which the message describes. |
+| 2 | An option is wrong, the file can't be read, or main.foreign is missing. |
+| 3 | Some of the output was lost. |
+| 101 | One of the [checks](#whats-checked-on-every-run) failed, or the C module ran out of memory. |
+
+## Time and memory
+A single day on a yard of 200 by 200 squares with 26 piles takes about 2 seconds. One of 500 by 500 takes 10 to 20 seconds and 900 MB if every square has snow, and one of 1000 by 1000 about 35 seconds and 3.5 GB.
+
+For winters, these are the longest times that were measured, over plain ones and random ones with thaws, parking and changing prices:
+
+| Yard | Piles | Falls | Seconds |
+|-|-|-|-|
+| 30 by 30 | 8 | 30 | 0.1 |
+| 30 by 30 | 8 | 200 | 0.7 |
+| 30 by 30 | 26 | 200 | 4.7 |
+| 60 by 60 | 8 | 200 | 2.3 |
+
+A winter's memory grows with the snowy squares of all the falls together, by about 0.7 KB for each with 8 piles, and 2 KB with 26.
+
 ## What's proved
-These rules are proved:
+The compiler proves these rules for every input, before the program runs:
 
 - No pile sits on an exit, a drain or an obstacle, no two piles share a letter or a square, and no snow lies on an obstacle.
 - Adding snow or a pile to a square puts it there, and changes nothing else. It's refused only if it breaks one of those rules or the limit on a square's snow.
 - Once a digit or a `snow` line has put snow on a square, no statement takes any of it away.
 - Parking on a rectangle turns just those squares into obstacles, so no way to a pile crosses them. It's refused exactly when a pile stands there, or there's snow there besides the fall's own depth.
 - Each new fall starts with nothing parked and none of the earlier snow. It has its depth on every square but the map's obstacles and the piles' own.
-- The checks below use each fall's own snow, obstacles, thaw and price, and each pile's own room and what it holds.
+- The checks in the next section use each fall's own snow, obstacles, thaw and price, and each pile's own room and what it holds.
 - The report is made from the same plans that passed those checks.
 
-Two jobs are only tested, and no rule here or in the next section covers them:
-
-- **Reading the file.** That includes which squares and numbers a line names, which fall it belongs to, which truck price applies to each fall, and what a refusal says.
-- **Writing the report.** That includes drawing the maps, and working out the tables' figures, such as Melted, Left and Saved, from the plans.
-
 ## What's checked on every run
-The C module and the flow solvers, one for a single day and one for winters, aren't proved, so their answers are checked, and the program panics sooner than print a report from one that fails. It's proved that answers which pass keep these rules, in which a fall's obstacles include what's parked then:
+The C module isn't proved, and nor are the two solvers that find the new plan, one for a single day and one for a winter. So the program checks their answers each time that it runs, and stops without a report if one is wrong. It's proved that answers which pass keep the rules below, in which a fall's obstacles include what's parked then.
 
 - Each patch has its own distance to each pile, which is the length of a shortest way around the obstacles. A pile counts as out of reach only if there's no way to it. Right distances always pass this check.
 - In both plans, every patch of every fall is piled or hauled, in whole units, and each fall's totals add up to all its snow.
@@ -235,10 +246,13 @@ The C module and the flow solvers, one for a single day and one for winters, are
 - The new plan hauls nothing that a pile would take for the same cost or less, without overfilling then or later.
 
 ## What's only tested
-- That the C module's and the solvers' answers pass those checks, so that there is a report. The distances are also compared with a plain search, on random yards of up to 30 by 30, and the old plan with a plain version of its rule.
-- That the new plan hauls the least among equally cheap plans. Small winters are compared with trying every destination for every unit.
-- That a winter of 200 falls on a yard of 30 by 30 takes under a minute, on two plain winters and six random ones, and that one of them gets the same report twice.
-- That a file with no `fall` or `parked` line gets the report that it always did, on a few fixed yards, one of them full of ties.
-- That in a file that's accepted, every unit of its digits and `snow` lines reaches the report, where it's piled or hauled and counted in All snow. Random files get `snow`, `parked` and `fall` lines in any order.
-- That a map is read as it's drawn, or refused. Random files get uneven indentation and lines between their rows, and in any that's accepted, each square must be where an editor shows its symbol.
-- Reading the yard file and printing the report. Comments, line endings, the whole map's indentation and blank lines around it are varied at random, to see that they change nothing. Random yards and winters, with parking and without, are written out as files, and their reports are read back to see that the map, the list, the totals and the costs all describe one valid plan for that file. On a yard of 200 by 200, the map and the list are added up and compared with the totals. On winters of 30 and 200 falls, each pile's room and melted snow are followed through the sections.
+No proof or check above covers the following. It's tested on fixed examples, and most of it on random ones too.
+
+- **The file is read correctly.** That includes which squares and numbers a line names, which fall it belongs to, which truck price applies, and what a refusal says. It also includes that a map is read as it's drawn or else refused, and that every unit which the file gives reaches the report.
+- **The report is written correctly.** That includes drawing the maps, and working out the tables' figures, such as Melted, Left and Saved, from the plans.
+- **A good file gets a report.** A wrong answer from the C module or a solver would be caught, but only tests show that their answers pass.
+- **The new plan hauls the least** of all the plans that are equally cheap.
+- **The same file always gets the same plan,** even where several are equally good.
+- **A small yard's longest winter is planned in time,** by the limit in NOTES.md.
+
+To run the proofs and then all the tests, use `stet prove --thorough` and `stet test --thorough --scripts`.
