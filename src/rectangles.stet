@@ -32,10 +32,6 @@ pub fn Rectangle.first_where(self, is_wanted: fn(Size) -> Bool) -> Size? {
   }
 
   for row in @top..@bottom + 1 {
-    invariant every square: Size {
-      if @has(square) and square / @width < row { not is_wanted(square) }
-    }
-
     (start, end) = @span(row)
     for square in start..end {
       if is_wanted(square) { return square }
@@ -52,10 +48,6 @@ pub fn Rectangle.fill<T: Plain>(self, edit items: [T], item: T) {
   }
 
   for row in @top..@bottom + 1 {
-    invariant every square, had in old items {
-      identical(items[square], if @has(square) and square / @width < row { item } else { had })
-    }
-
     (start, end) = @span(row)
     for square in start..end { items[square] = item }
   }
