@@ -83,7 +83,7 @@ A file is made of the lines below. Rows and columns count from 1, at the top lef
 | Line | Meaning |
 |-|-|
 | A row of the map | `.` is bare paving, a digit is paving with that many units of snow, `#` is an obstacle, `=` an exit and `@` a drain. All rows are the same width. |
-| `pile LETTER at ROW COLUMN room UNITS` | A pile, from A to Z, with its remaining capacity. It needs its own letter and its own square of paving. The line may end with `holds UNITS`, the snow that's already in it, which is otherwise 0. The two add up to at most 1000000000. |
+| `pile LETTER at ROW COLUMN room UNITS` | A pile, from A to Z, with its remaining capacity. It needs its own letter and its own square of paving. The line may end with `holds UNITS`, the snow that's already in it, which is otherwise 0. Its room and what it holds add up to at most 1000000000. |
 | `snow UNITS at ROW COLUMN` | Adds snow to a square, for a deep drift, an exit or a drain. The square can't be an obstacle. |
 | `truck PRICE` | The cost of hauling one unit from anywhere. This line is required. |
 | `fall DEPTH`, or `fall DEPTH after thaw UNITS` | Begins the next snowfall of a [winter](#winters). |
